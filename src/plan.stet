@@ -1,0 +1,101 @@
+// The floor plan: a grid of tiles, some of which are marked with a letter or a digit.
+
+// x counts columns to the east and y counts rows to the south, both from 0.
+pub data Square { x: Int, y: Int }
+
+pub fn Square.moved(self, dx: Int, dy: Int) -> Square { Square { x: @x + dx, y: @y + dy } }
+
+// The number of steps between two squares if nothing is in the way.
+pub fn Square.steps_to(self, other: Square) -> Int { (other.x - @x).abs() + (other.y - @y).abs() }
+
+// The four squares that are one step away.
+pub fn Square.around(self) -> [Square; 4] {
+  [@moved(0, -1), @moved(1, 0), @moved(0, 1), @moved(-1, 0)]
+}
+
+// The column and the row as a person counts them, from 1.
+pub fn Square.label(self) -> Text { "{@x + 1},{@y + 1}" }
+
+pub table Tile | is_walkable: Bool {
+  floor        | true
+  door         | true
+  wall         | false
+  pillar       | false
+  outside      | false
+}
+
+pub type Plan {
+  pub readonly width: Size,
+  pub readonly height: Size,
+  pub readonly marks: Map<Char, Square>,
+  tiles: List<Tile>,
+}
+
+// `row` counts from 0.
+pub data PlanError { row: Int, message: Text }
+
+fn tile_of(symbol: Char) -> Tile? {
+  match symbol {
+    '#' => :wall
+    '+' => :door
+    'o' => :pillar
+    ' ' => :outside
+    '.' | 'a'..='z' | 'A'..='Z' | '0'..='9' => :floor
+    else => none
+  }
+}
+
+// Rows may differ in length. Whatever lies past the end of one is outside the building.
+pub fn Plan.parse(rows: [Str]) -> Plan {
+  width = rows.map(row => row.size).max() else 0
+  var tiles = List<Tile>(), marks = Map<Char, Square>()
+  for y, row in rows {
+    for x, symbol in row.char_list() {
+      tile = tile_of(symbol) else {
+        message = "'{symbol}' can't be in a plan. Use # . + o, or a letter or digit for a place"
+        fail PlanError { row: y, message }
+      }
+
+      if tile == :floor and symbol != '.' {
+        if marks.has(symbol) {
+          fail PlanError { row: y, message: "{symbol} marks two squares" }
+        }
+
+        marks[symbol] = Square { x, y }
+      }
+
+      tiles.push(tile)
+    }
+
+    tiles.grow_to((y + 1) * width, :outside)
+  }
+
+  Plan { width, height: rows.size, marks, tiles }
+}
+
+pub fn Plan.area(self) -> Size { @tiles.size }
+
+// Numbers the plan's squares from 0 up to its area, for lists that have an item for each.
+pub fn Plan.index(self, square: Square) -> Int { square.y * @width + square.x }
+
+pub fn Plan.tile(self, square: Square) -> Tile {
+  if 0 <= square.x < @width and 0 <= square.y < @height { @tiles[@index(square)] } else { :outside }
+}
+
+// The length of the shortest walk to `goal` from each square, by index, or none if there's no way.
+pub fn Plan.distances_to(self, goal: Square) -> List<Int?> {
+  var distances: List<Int?> = List.filled(@area(), none)
+  var queue = Deque<(Square, Int)>()
+  distances[@index(goal)] = 0
+  queue.push_back((goal, 0))
+  while queue.pop_front() is some((square, distance)) {
+    for next in square.around() {
+      if @tile(next).is_walkable and distances[@index(next)] is none {
+        distances[@index(next)] = distance + 1
+        queue.push_back((next, distance + 1))
+      }
+    }
+  }
+
+  distances
+}
