@@ -1,0 +1,49 @@
+import ./stage { part_of, scene_of }
+
+// Ada's part is judged while Bert stares at the far wall.
+fn with_errands(ada: Str, errand_starts: [Int]) -> Show {
+  scene = scene_of(["AM.B", "#o.."], ada: ["post at M for 2 facing north", "rest at A for 1"])
+  part = part_of(ada, errand_starts)
+  Show.new(scene, part, part_of("3,0,east ".repeat(part.poses.size)))
+}
+
+const good = "0,0,north 1,0,north 1,0,north 1,0,north 0,0,west 0,0,west"
+
+expect with_errands(good, [2, 5]).unseen_ticks == 6
+
+test "refuses errands that are skipped, cut short, out of order or done facing the wrong way" {
+  expect with_errands(good, [2]) fails :errand_undone
+  expect with_errands(good, [each(-1, 1, 3, Int.max_value()), 5]) fails :errand_undone
+  expect with_errands(good, [2, 6]) fails :errand_undone
+  expect with_errands(good.replace("1,0,north 0", "1,0,west 0"), [2, 5]) fails :errand_undone
+  expect with_errands("0,0,north 0,0,north 1,0,north 1,0,north 1,0,north", [
+    3, 1,
+  ]) fails :errand_undone
+}
+
+test "refuses a leap, a walk through something solid, and a start somewhere else" {
+  expect with_errands("0,0,north 2,0,north", []) fails :bad_step
+  expect with_errands("0,0,south 0,1,south", []) fails :bad_step
+  expect with_errands("0,0,north 0,-1,north", []) fails :bad_step
+  expect with_errands("1,0,north", []) fails :wrong_start
+}
+
+fn side_by_side(ada: Str, bert: Str, ending: Str = "") -> Show {
+  Show.new(scene_of(["ABC"], ending: ending), part_of(ada), part_of(bert))
+}
+
+test "refuses a sighting by either neighbor, and a swap" {
+  expect side_by_side("0,0,north 0,0,east", "1,0,north 1,0,north") fails :seen
+  expect side_by_side("0,0,north 0,0,north", "1,0,northwest 1,0,north") fails :seen
+  expect side_by_side("0,0,north 1,0,north", "1,0,north 1,0,north") fails :seen
+  expect side_by_side("0,0,north 1,0,north", "1,0,north 0,0,north") fails :collision
+  expect side_by_side("0,0,north", "1,0,north 1,0,north") fails :unequal_lengths
+}
+
+test "a meeting is nose to nose, at its place, on the last tick" {
+  (ada, bert) = ("0,0,north 0,0,east", "1,0,north 1,0,west")
+  expect side_by_side(ada, bert, "meet at B").unseen_ticks == 1
+  expect side_by_side(ada, bert, "meet at C") fails :no_meeting
+  expect side_by_side(ada, "1,0,north 1,0,north", "meet at B") fails :no_meeting
+  expect side_by_side("{ada} 0,0,east", "{bert} 1,0,west", "meet at B") fails :seen
+}
