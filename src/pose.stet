@@ -36,3 +36,36 @@ pub fn Pose.can_become(self, next: Pose, plan: Plan) -> Bool {
     and @facing.can_turn_to(next.facing)
     and next.facing.allows_walk(@square, next.square)
 }
+
+// A set of facings, so that a search can deal with all eight at once.
+pub data Facings { bits: u8 }
+
+pub const any_facing = Facings { bits: 0xFF }
+
+pub fn Facings.such_that(is_included: fn(Facing) -> Bool) -> Facings {
+  var bits: u8 = 0
+  for facing in Facing.all {
+    if is_included(facing) { bits |= u8(1) << Int(facing) }
+  }
+
+  Facings { bits }
+}
+
+// Just the facing that's required, or all of them if none is.
+pub fn Facings.allowed_by(required: Facing?) -> Facings {
+  if required is some(facing) { Facings { bits: u8(1) << Int(facing) } } else { any_facing }
+}
+
+pub fn Facings.has(self, facing: Facing) -> Bool { ((@bits >> Int(facing)) & 1) == 1 }
+
+pub fn Facings.is_empty(self) -> Bool { @bits == 0 }
+
+pub fn Facings.within(self, other: Facings) -> Facings { Facings { bits: @bits & other.bits } }
+
+pub fn Facings.list(self) -> List<Facing> { Facing.all.filter(facing => @has(facing)) }
+
+// Every facing that one of these can turn to in a tick.
+pub fn Facings.after_turn(self) -> Facings {
+  clockwise = @bits.rotate_left(1) | @bits.rotate_left(2)
+  Facings { bits: @bits | clockwise | clockwise.rotate_right(3) }
+}

@@ -17,3 +17,9 @@ test "a step is one square, onto a floor or a door, and never backward" {
   expect not start.can_become(pose(0, 1, :southeast), plan)  // backward
   expect not start.can_become(pose(1, 1, :northwest), plan)  // too sharp a turn
 }
+
+test "a set of facings turns as its members do" {
+  facings = Facings { bits: u8(each(0..256)) }
+  expect facings.after_turn()
+    == Facings.such_that(next => facings.list().any(facing => facing.can_turn_to(next)))
+}
