@@ -1,0 +1,166 @@
+// Finds some way for both neighbors to finish unseen, with no thought for comedy.
+//
+// It's a best-first search over both of them at once, so it finds a way whenever there is one,
+// unless it runs out of room. Along a given pair of routes, where one neighbor looks doesn't affect
+// where the other may. So a node holds every facing that each could have by then, and the turns of
+// the head are only chosen at the end.
+import arrays
+import ./itinerary { Itinerary, Spot, Step, to_part }
+import ./meeting
+import ./plan { Plan, Square }
+import ./pose { Facing, Facings, Pose }
+import ./scene { Scene }
+import ./show { Show }
+import ./sight
+
+// A route for each neighbor, by role. They have the same length, and stop short of any meeting.
+pub data Draft { routes: [List<Step>; 2] }
+
+// Adds the meeting, if there is one, and checks the result.
+pub fn Draft.to_show(self, scene: Scene) -> Show {
+  var first = to_part(@routes[0]), second = to_part(@routes[1])
+  if scene.meeting is some(place) {
+    last = first.poses.size - 1
+    (one, other) = meeting.poses_after(scene.plan, place, first.poses[last], second.poses[last])
+      else panic("a draft ends one tick from its meeting")
+
+    first.poses.push(one)
+    second.poses.push(other)
+  }
+
+  Show.new(scene, first, second) catch breach { panic("the search broke a rule: {breach}") }
+}
+
+// `errands_done` says, by role, how far the most promising attempt got.
+pub data NoDraft { is_impossible: Bool, errands_done: [Int; 2] }
+
+// One neighbor's half of a node.
+data Stance { spot: Spot, facings: Facings }
+
+data Node { stances: [Stance; 2], tick: Int, parent: Int? }
+
+type Search {
+  nodes: List<Node> = [],
+  // Each item is a priority and an index in `nodes`.
+  queue: Heap<(Int, Int)> = Heap(),
+  // For two spots, a bit for each pair of facings that some node already has.
+  reached: Map<(Spot, Spot), u64> = Map(),
+}
+
+// Leaves out the facings in which someone with this stance would see `target`.
+fn Stance.averting(self, plan: Plan, target: Square) -> Stance {
+  averted = @facings.within(Facings.such_that(f => not sight.is_in_cone(@spot.square, f, target)))
+  if averted != @facings and sight.screen_between(plan, @spot.square, target) is none {
+    Stance { ..self, facings: averted }
+  } else {
+    self
+  }
+}
+
+fn Stance.next_stances(self, itinerary: Itinerary) -> List<Stance> {
+  var stances = List<Stance>()
+  itinerary.each_move(@spot, (spot, facings) => {
+    stances.push(Stance { spot, facings: facings.within(@facings.after_turn()) })
+  })
+
+  stances
+}
+
+fn facing_pairs(first: Facings, second: Facings) -> u64 {
+  var pairs: u64 = 0
+  for facing in Facing.all {
+    if first.has(facing) { pairs |= u64(second.bits) << (8 * Int(facing)) }
+  }
+
+  pairs
+}
+
+// Queues what's safe in the node, unless all of that has been reached before.
+fn Search.offer(edit self, plan: Plan, itineraries: [Itinerary; 2], node: Node) {
+  first = node.stances[0].averting(plan, node.stances[1].spot.square)
+  second = node.stances[1].averting(plan, node.stances[0].spot.square)
+  pairs = facing_pairs(first.facings, second.facings)
+  if pairs == 0 { return }
+
+  edit reached = @reached.get_or_insert((first.spot, second.spot), 0)
+  if (pairs & ~reached) == 0 { return }
+  reached |= pairs
+
+  // Progress counts for more than time, since any way at all will do.
+  ticks_left = itineraries[0].ticks_left(first.spot) + itineraries[1].ticks_left(second.spot)
+  @queue.push((2 * ticks_left + node.tick, @nodes.size), (a, b) => a < b)
+  @nodes.push(Node { ..node, stances: [first, second] })
+}
+
+// Facings with which the draft can end at this node, if there are any.
+fn Node.ending(self, scene: Scene, itineraries: [Itinerary; 2]) -> [Facing; 2]? {
+  for role, stance in @stances {
+    itinerary = itineraries[role]
+    if not itinerary.is_done(stance.spot) or itinerary.ticks_left(stance.spot) > 0 { return none }
+  }
+
+  for first in @stances[0].facings.list() {
+    for second in @stances[1].facings.list() {
+      place = scene.meeting else return [first, second]
+      one = Pose { square: @stances[0].spot.square, facing: first }
+      other = Pose { square: @stances[1].spot.square, facing: second }
+      if meeting.poses_after(scene.plan, place, one, other) is not none { return [first, second] }
+    }
+  }
+
+  none
+}
+
+// Works back from the last node, turning the head as little as it can.
+fn Search.route_to(self, last: Int, role: Int, last_facing: Facing) -> List<Step> {
+  var route = List<Step>(), facing = last_facing
+  var at: Int? = last
+  while at is some(index) {
+    stance = @nodes[index].stances[role]
+    facing = stance.facings.list().min_by(earlier => earlier.turn_to(facing).abs())
+      else panic("a node has a facing")
+
+    route.push(Step { spot: stance.spot, facing })
+    at = @nodes[index].parent
+  }
+
+  route.reversed()
+}
+
+fn Search.failure(self, is_impossible: Bool) -> NoDraft {
+  progress = @nodes.map(node => arrays.map(node.stances, stance => stance.spot.errands_done))
+  NoDraft { is_impossible, errands_done: progress.max_by(done => done[0] + done[1]) else [0, 0] }
+}
+
+pub fn find(scene: Scene, itineraries: [Itinerary; 2], max_nodes: Int) -> Draft {
+  var search = Search {}
+  starts =
+    arrays.map(itineraries, own => Stance { spot: own.start(), facings: own.start_facings() })
+  search.offer(scene.plan, itineraries, Node { stances: starts, tick: 0, parent: none })
+
+  while search.queue.pop((a, b) => a < b) is some((_, index)) {
+    node = search.nodes[index]
+    if node.ending(scene, itineraries) is some(facings) {
+      return Draft {
+        routes: arrays.map([0, 1], role => search.route_to(index, role, facings[role])),
+      }
+    }
+
+    if search.nodes.size > max_nodes { fail search.failure(is_impossible: false) }
+
+    (first_from, second_from) = (node.stances[0].spot.square, node.stances[1].spot.square)
+    seconds = node.stances[1].next_stances(itineraries[1])
+    for first in node.stances[0].next_stances(itineraries[0]) {
+      for second in seconds {
+        if show.trade_places(first_from, first.spot.square, second_from, second.spot.square) {
+          continue
+        }
+
+        next = Node { stances: [first, second], tick: node.tick + 1, parent: index }
+        search.offer(scene.plan, itineraries, next)
+      }
+    }
+  }
+
+  fail search.failure(is_impossible: true)
+}
