@@ -4,6 +4,7 @@ import io
 import system
 import ./draft { NoDraft }
 import ./itinerary { Itinerary, Unreachable }
+import ./near_miss
 import ./report
 import ./scene { Role, Scene }
 import ./scene_file
@@ -12,6 +13,7 @@ import ./show { Show }
 // Choreographs two neighbors who finish their errands without ever seeing each other.
 data Options {
   scene: cli.FileOrDash,  // the floor plan and the errands, or - for standard input
+  script: Bool,           // also list what each neighbor does on every tick
 }
 
 Options is cli.Cli { scene as "SCENE" }
@@ -68,7 +70,9 @@ fn choreograph(scene: Scene) -> Show {
 
 fn run(options: Options) {
   show = choreograph(read_scene(options.scene.path()))
-  io.with_stdout(add => add(report.script(show))) catch e {
+  var words = report.closest_calls(show, near_miss.find_all(show))
+  if options.script { words.add("\n{report.script(show)}") }
+  io.with_stdout(add => add(words)) catch e {
     fail Failure { exit_code: lost_output, message: "{e}" }
   }
 }

@@ -15,6 +15,9 @@ fn with_tool(commands: fn()) {
 
 test "prints the script" with scenarios {
   script = """
+    Forever Just Missing Each Other
+    3 ticks unseen, with 0 close calls. They never meet.
+
     tick  Ada  facing  doing  Bert  facing  doing
     0     1,1  east    start  4,1   north   start
     1     2,1  east    walk   4,1   north   all done
@@ -23,8 +26,8 @@ test "prints the script" with scenarios {
     """
 
   with_tool(() => {
-    expect run_command("errand") == CommandResult { stdout: script }
-    expect run_command("-", input: errand) == CommandResult { stdout: script }
+    expect run_command("errand --script") == CommandResult { stdout: script }
+    expect run_command("- --script", input: errand) == CommandResult { stdout: script }
   })
 }
 

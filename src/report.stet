@@ -1,6 +1,7 @@
 // The show in words.
 import unicode
 import ./activity { Activity }
+import ./near_miss { NearMiss }
 import ./scene { Neighbor, Role }
 import ./show { Show }
 
@@ -30,4 +31,45 @@ pub fn script(show: Show) -> Text {
   }
 
   unicode.format_table(rows, [])
+}
+
+// What saved them, as a silent film's title card would put it.
+pub fn headline(show: Show, miss: NearMiss) -> Text {
+  match miss.gag {
+    :two_doors => "One door closes just as another opens."
+    :pillar => "Only a pillar stands between them."
+    :door => "A door is shut just in time."
+    :corner => "Only a corner hides {show.scene.neighbor(miss.watcher.other()).name}."
+    :turned_head => "{show.scene.neighbor(miss.watcher).name} is looking the other way."
+  }
+}
+
+pub fn what_if(show: Show, miss: NearMiss) -> Text {
+  late = show.scene.neighbor(miss.late).name
+  watcher = show.scene.neighbor(miss.watcher).name
+  target = show.scene.neighbor(miss.watcher.other()).name
+  upshot = if miss.distance == 0 {
+    "they would have bumped into each other"
+  } else {
+    "{watcher} would have seen {target}, {miss.distance.with_noun("step", "steps")} away"
+  }
+
+  "Had {late} been {miss.delay.with_noun("tick", "ticks")} late, {upshot}."
+}
+
+pub fn closest_calls(show: Show, misses: [NearMiss]) -> Text {
+  ending = if show.scene.meeting is none {
+    "They never meet."
+  } else {
+    "They meet on tick {show.unseen_ticks}."
+  }
+
+  var text = "{show.scene.title}\n{show.unseen_ticks.with_noun("tick", "ticks")} unseen, with {misses.size.with_noun("close call", "close calls")}. {ending}\n"
+  for rank, miss in near_miss.closest_first(misses) {
+    text.add(
+      "\n{"{rank + 1}".pad_start(2)}. Tick {miss.tick}: {headline(show, miss)}\n    {what_if(show, miss)}\n"
+    )
+  }
+
+  text
 }
