@@ -1,0 +1,33 @@
+import ./stage { TinyScene, scene_of }
+
+fn itineraries_of(scene: Scene) -> [Itinerary; 2] {
+  [Itinerary.new(scene, :first), Itinerary.new(scene, :second)]
+}
+
+test "waits so as to open one door just as another closes" {
+  scene = scene_of(["M+....A", "#.....#", "B+....N"], ada: ["go home at M for 1"], bert: [
+    "knock at N for 1",
+  ])
+
+  itineraries = itineraries_of(scene)
+  brief = Brief { role: :second, last_tick: 30, width: 500 }
+  better = reroute(scene, itineraries[1], draft.find(scene, itineraries, 10_000), brief)
+    else panic("there's a route")
+
+  expect near_miss.find_all(better.to_show(scene))
+    .any(miss => miss.gag == :two_doors and miss.delay == 1)
+}
+
+test "a new route keeps every rule, and is always found given the width" (
+  tiny: TinyScene,
+  role: Role,
+) {
+  scene = tiny.scene()
+  itineraries = itineraries_of(scene) catch _ { return }
+  first = draft.find(scene, itineraries, 100_000) catch _ { return }
+  brief = Brief { role, last_tick: first.routes[0].size + 5, width: 1_000 }
+  better = reroute(scene, itineraries[Int(role)], first, brief) else panic("the old route would do")
+
+  // This panics if a rule is broken.
+  expect better.to_show(scene).unseen_ticks <= brief.last_tick + 1
+}
