@@ -2,8 +2,9 @@
 import cli
 import io
 import system
+import ./director { Budget }
 import ./draft { NoDraft }
-import ./itinerary { Itinerary, Unreachable }
+import ./itinerary { Unreachable }
 import ./near_miss
 import ./report
 import ./scene { Role, Scene }
@@ -14,7 +15,11 @@ import ./show { Show }
 data Options {
   scene: cli.FileOrDash,  // the floor plan and the errands, or - for standard input
   script: Bool,           // also list what each neighbor does on every tick
+  seed: Int = 1,          // another number gives another choreography
+  effort: Effort = 1,     // search N times as hard
 }
+
+type Effort = u8 where it >= 1
 
 Options is cli.Cli { scene as "SCENE" }
 
@@ -40,7 +45,7 @@ fn explain(scene: Scene, failure: NoDraft) -> Text {
   verdict = if failure.is_impossible {
     "there's no way to play this scene unseen. Try another door, a pillar or an alcove"
   } else {
-    "the search gave up, though there may be a way"
+    "the search gave up, though there may be a way. Try a higher --effort"
   }
 
   progress = Role.all.map(role => {
@@ -51,12 +56,8 @@ fn explain(scene: Scene, failure: NoDraft) -> Text {
   "{verdict}. At best, {progress.join(" and ")}"
 }
 
-fn choreograph(scene: Scene) -> Show {
-  found = draft.find(
-    scene,
-    [Itinerary.new(scene, :first), Itinerary.new(scene, :second)],
-    1_000_000,
-  ) catch e {
+fn choreograph(scene: Scene, options: Options) -> Show {
+  director.direct(scene, options.seed, Budget.for_effort(options.effort)) catch e {
     message = match e {
       Unreachable(lost) => "{lost.name} has no way to get to {lost.goal}"
       NoDraft(failure) => explain(scene, failure)
@@ -64,12 +65,10 @@ fn choreograph(scene: Scene) -> Show {
 
     fail Failure { exit_code: no_choreography, message }
   }
-
-  found.to_show(scene)
 }
 
 fn run(options: Options) {
-  show = choreograph(read_scene(options.scene.path()))
+  show = choreograph(read_scene(options.scene.path()), options)
   var words = report.closest_calls(show, near_miss.find_all(show))
   if options.script { words.add("\n{report.script(show)}") }
   io.with_stdout(add => add(words)) catch e {

@@ -6,7 +6,7 @@ const errand = """
     AM#B
   neighbor Ada at A facing east
     post at M for 1 facing east
-  neighbor Bert at B facing north
+  neighbor Bert at B facing east
   """
 
 fn with_tool(commands: fn()) {
@@ -19,9 +19,9 @@ test "prints the script" with scenarios {
     3 ticks unseen, with 0 close calls. They never meet.
 
     tick  Ada  facing  doing  Bert  facing  doing
-    0     1,1  east    start  4,1   north   start
-    1     2,1  east    walk   4,1   north   all done
-    2     2,1  east    post   4,1   north   all done
+    0     1,1  east    start  4,1   east    start
+    1     2,1  east    walk   4,1   east    all done
+    2     2,1  east    post   4,1   east    all done
 
     """
 

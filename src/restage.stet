@@ -120,12 +120,23 @@ fn Search.advance(self, leads: [Lead], edit hazards: Hazards) -> List<Lead> {
     })
   }
 
-  if next.size > @brief.width {
-    next.sort_by_int(lead => lead.cost() + strain.per_step * @itinerary.ticks_left(lead.step.spot))
-    next.truncate(@brief.width)
+  if next.size > @brief.width { @thin_out(edit next) }
+  next
+}
+
+// A lead that lags may be lying in wait for a gag, and one that's ahead may have paid for it, so
+// their costs can't be compared. Each competes only with those that have as much left to do.
+fn Search.thin_out(self, edit leads: List<Lead>) {
+  leads.sort_by_int(lead => lead.cost())
+  var peers = Map<Int, Int>(), ranked = List<(Int, Int)>()
+  for index, lead in leads {
+    edit rank = peers.get_or_insert(@itinerary.ticks_left(lead.step.spot), 0)
+    ranked.push((rank, index))
+    rank += 1
   }
 
-  next
+  ranked.sort_by_int(((rank, _)) => rank)
+  leads = ranked.first_items(@brief.width).map(((_, index)) => leads[index])
 }
 
 fn Search.can_end(self, step: Step, other: Pose) -> Bool {
