@@ -64,8 +64,8 @@ fn Director.rehearse(self, take start: Take, leader: Role) -> Take {
 fn random_tolls(plan: Plan, edit rng: random.Rng) -> List<Int> {
   patch_side = rng.between(2, 5)
   var patches = Map<(Int, Int), Int>()
-  List.filled_by(plan.area(), index => {
-    patch = (index % plan.width / patch_side, index / plan.width / patch_side)
+  plan.squares().map(square => {
+    patch = (square.x / patch_side, square.y / patch_side)
     patches.get_or_insert_by(patch, () => if rng.chance(0.4) { 4 * strain.per_step } else { 0 })
   })
 }

@@ -6,6 +6,7 @@ import ./director { Budget }
 import ./draft { NoDraft }
 import ./itinerary { Unreachable }
 import ./near_miss
+import ./picture/film
 import ./report
 import ./scene { Role, Scene }
 import ./scene_file
@@ -14,14 +15,16 @@ import ./show { Show }
 // Choreographs two neighbors who finish their errands without ever seeing each other.
 data Options {
   scene: cli.FileOrDash,  // the floor plan and the errands, or - for standard input
-  script: Bool,           // also list what each neighbor does on every tick
-  seed: Int = 1,          // another number gives another choreography
-  effort: Effort = 1,     // search N times as hard
+  // save the SVG here. Without this it's printed, and the list goes to standard error
+  out: cli.File?,
+  script: Bool,        // also list what each neighbor does on every tick
+  seed: Int = 1,       // another number gives another choreography
+  effort: Effort = 1,  // search N times as hard
 }
 
 type Effort = u8 where it >= 1
 
-Options is cli.Cli { scene as "SCENE" }
+Options is cli.Cli { scene as "SCENE", out as "-o --out FILE" }
 
 data Failure { exit_code: u8, message: Text }
 
@@ -67,11 +70,30 @@ fn choreograph(scene: Scene, options: Options) -> Show {
   }
 }
 
+fn refuse_to_overwrite(scene: Path?, out: Path?) {
+  if scene is some(input) and out is some(output) {
+    is_same = io.is_same_file(input, output) catch e {
+      fail Failure { exit_code: bad_input, message: "{e}" }
+    }
+
+    if is_same {
+      fail Failure { exit_code: bad_input, message: "--out would overwrite the scene" }
+    }
+  }
+}
+
+fn deliver(out: Path?, svg: Str, words: Str) {
+  io.save_or_print(out, add => add(svg))
+  if out is none { io.print_error(words.trim_end()) } else { io.with_stdout(add => add(words)) }
+}
+
 fn run(options: Options) {
-  show = choreograph(read_scene(options.scene.path()), options)
+  scene = read_scene(options.scene.path())
+  refuse_to_overwrite(options.scene.path(), options.out?.path())
+  show = choreograph(scene, options)
   var words = report.closest_calls(show, near_miss.find_all(show))
   if options.script { words.add("\n{report.script(show)}") }
-  io.with_stdout(add => add(words)) catch e {
+  deliver(options.out?.path(), film.svg(show), words) catch e {
     fail Failure { exit_code: lost_output, message: "{e}" }
   }
 }

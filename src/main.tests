@@ -1,5 +1,5 @@
 // These tests run the real main on a simulated machine.
-import server/scenarios { CommandResult, run_command, start_command }
+import server/scenarios { CommandResult, read_file, run_command, start_command }
 
 const errand = """
   plan
@@ -26,9 +26,29 @@ test "prints the script" with scenarios {
     """
 
   with_tool(() => {
-    expect run_command("errand --script") == CommandResult { stdout: script }
-    expect run_command("- --script", input: errand) == CommandResult { stdout: script }
+    expect run_command("errand --script -o a.svg") == CommandResult { stdout: script }
+    expect run_command("- --script -o a.svg", input: errand) == CommandResult { stdout: script }
   })
+}
+
+test "without --out, the picture is printed and the list goes to standard error" with scenarios {
+  with_tool(() => {
+    list = run_command("errand -o a.svg").stdout
+    picture = read_file("a.svg") else panic("the picture was saved")
+    expect picture.starts_with("<svg ") and picture.ends_with("</svg>\n")
+    expect run_command("errand") == CommandResult { stdout: picture, stderr: list }
+  })
+}
+
+test "the picture never replaces the scene" with scenarios {
+  with_tool(() => {
+    expect run_command("errand -o ./errand") == failure(2, "--out would overwrite the scene")
+    expect read_file("errand") == errand
+  })
+}
+
+test "a picture that can't be saved exits with 3" with scenarios {
+  with_tool(() => { expect run_command("errand -o nowhere/a.svg").exit_code == 3 })
 }
 
 fn failure(exit_code: u8, message: Str) -> CommandResult {

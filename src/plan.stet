@@ -78,6 +78,11 @@ pub fn Plan.area(self) -> Size { @tiles.size }
 // Numbers the plan's squares from 0 up to its area, for lists that have an item for each.
 pub fn Plan.index(self, square: Square) -> Int { square.y * @width + square.x }
 
+// Every square, in the order of their indexes.
+pub fn Plan.squares(self) -> List<Square> {
+  List.filled_by(@area(), index => Square { x: index % @width, y: index / @width })
+}
+
 pub fn Plan.tile(self, square: Square) -> Tile {
   if 0 <= square.x < @width and 0 <= square.y < @height { @tiles[@index(square)] } else { :outside }
 }

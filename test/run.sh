@@ -20,10 +20,10 @@ expect_text() {
 
 examples=$(dirname "$0")/../examples
 
-expect_exit 0 "$PROGRAM" "$examples/wash-day.farce" --script
+expect_exit 0 "$PROGRAM" "$examples/wash-day.farce" --script -o show.svg
 expect_text out 'meet at last'
 
-expect_exit 0 "$PROGRAM" "$examples/corridor.farce" --script
+expect_exit 0 "$PROGRAM" "$examples/corridor.farce" --script -o show.svg
 expect_text out 'borrow some sugar'
 
 expect_exit 2 "$PROGRAM" missing

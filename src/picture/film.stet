@@ -1,0 +1,59 @@
+// Lays out the whole picture as a frame of film, with the stage in it.
+import markup
+import /src/plan { Plan }
+import /src/show { Show }
+import ./ink { Lettering, black, cream, gold, side }
+import ./scenery
+
+const width = 1280
+const margin = 70
+const stage_top = 100
+const stage_width = 850
+const max_stage_height = 620
+
+// Small plans aren't blown up beyond this.
+const max_scale = 1.6
+
+fn stage_scale(plan: Plan) -> F64 {
+  to_fit =
+    min(F64(stage_width) / F64(plan.width * side), F64(max_stage_height) / F64(plan.height * side))
+  min(to_fit, max_scale)
+}
+
+fn stage(show: Show, height: Int) -> Html {
+  plan = show.scene.plan
+  scale = stage_scale(plan)
+  left = F64(margin) + (F64(stage_width) - F64(plan.width * side) * scale) / 2.0
+  top = F64(stage_top) + (F64(height) - F64(plan.height * side) * scale) / 2.0
+  """
+    <g transform='translate({left.to_fixed(1)} {top.to_fixed(1)}) scale({scale.to_fixed(5)})'>
+    {scenery.floors(plan)}{scenery.walls(plan)}</g>
+
+    """
+}
+
+fn film_strip(height: Int) -> Html {
+  """
+    <rect width='{width}' height='{height}' fill='{black}'/>
+    <pattern id='sprockets' width='{width - 44}' height='44' patternUnits='userSpaceOnUse'>
+    <rect x='12' y='14' width='20' height='16' rx='4' fill='{cream}' opacity='.75'/>
+    </pattern>
+    <rect width='{width}' height='{height}' fill='url(#sprockets)'/>
+
+    """
+}
+
+pub fn svg(show: Show) -> Text {
+  plan = show.scene.plan
+  stage_height = (F64(plan.height * side) * stage_scale(plan)).to_int_clamped(0, max_stage_height)
+  height = stage_top + stage_height + margin
+  heading = Lettering { size: 42, max_width: width - 2 * margin, color: gold, anchor: :middle }
+  picture: Html = """
+    <svg xmlns='http://www.w3.org/2000/svg' viewBox='0 0 {width} {height}' style='background:#231b16' font-family='Georgia, Liberation Serif, serif'>
+    <title>{show.scene.title}</title>
+    {film_strip(height)}{ink.write(show.scene.title, width / 2, 64, heading)}{stage(show, stage_height)}</svg>
+
+    """
+
+  picture.xml()
+}
