@@ -91,9 +91,10 @@ fn run(options: Options) {
   scene = read_scene(options.scene.path())
   refuse_to_overwrite(options.scene.path(), options.out?.path())
   show = choreograph(scene, options)
-  var words = report.closest_calls(show, near_miss.find_all(show))
+  misses = near_miss.find_all(show)
+  var words = report.closest_calls(show, misses)
   if options.script { words.add("\n{report.script(show)}") }
-  deliver(options.out?.path(), film.svg(show), words) catch e {
+  deliver(options.out?.path(), film.svg(show, misses), words) catch e {
     fail Failure { exit_code: lost_output, message: "{e}" }
   }
 }

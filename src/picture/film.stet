@@ -1,8 +1,11 @@
 // Lays out the whole picture as a frame of film, with the stage in it.
 import markup
+import /src/near_miss { NearMiss }
 import /src/plan { Plan }
 import /src/show { Show }
+import ./cast
 import ./ink { Lettering, black, cream, gold, side }
+import ./reel { Reel }
 import ./scenery
 
 const width = 1280
@@ -20,14 +23,15 @@ fn stage_scale(plan: Plan) -> F64 {
   min(to_fit, max_scale)
 }
 
-fn stage(show: Show, height: Int) -> Html {
+fn stage(show: Show, reel: Reel, height: Int) -> Html {
   plan = show.scene.plan
   scale = stage_scale(plan)
   left = F64(margin) + (F64(stage_width) - F64(plan.width * side) * scale) / 2.0
   top = F64(stage_top) + (F64(height) - F64(plan.height * side) * scale) / 2.0
   """
     <g transform='translate({left.to_fixed(1)} {top.to_fixed(1)}) scale({scale.to_fixed(5)})'>
-    {scenery.floors(plan)}{scenery.walls(plan)}</g>
+    {scenery.floors(plan)}{scenery.walls(plan)}{cast.doors(show, reel)}
+    {cast.figure(show, reel, :first)}{cast.figure(show, reel, :second)}</g>
 
     """
 }
@@ -43,7 +47,8 @@ fn film_strip(height: Int) -> Html {
     """
 }
 
-pub fn svg(show: Show) -> Text {
+pub fn svg(show: Show, misses: [NearMiss]) -> Text {
+  reel = Reel.new(show.ticks(), misses.map(miss => miss.tick))
   plan = show.scene.plan
   stage_height = (F64(plan.height * side) * stage_scale(plan)).to_int_clamped(0, max_stage_height)
   height = stage_top + stage_height + margin
@@ -51,7 +56,7 @@ pub fn svg(show: Show) -> Text {
   picture: Html = """
     <svg xmlns='http://www.w3.org/2000/svg' viewBox='0 0 {width} {height}' style='background:#231b16' font-family='Georgia, Liberation Serif, serif'>
     <title>{show.scene.title}</title>
-    {film_strip(height)}{ink.write(show.scene.title, width / 2, 64, heading)}{stage(show, stage_height)}</svg>
+    {film_strip(height)}{ink.write(show.scene.title, width / 2, 64, heading)}{stage(show, reel, stage_height)}</svg>
 
     """
 

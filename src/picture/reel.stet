@@ -1,0 +1,100 @@
+// Turns ticks into the film's time, and a value for each tick into an SVG animation. Each animation
+// spans the whole film and loops, so they all stay in step. A viewer that can't animate shows
+// tick 0.
+import markup
+
+const step_time = 340ms
+const opening_pause = 1.8s
+const gag_pause = 1.7s
+const closing_pause = 4s
+
+// When a tick's poses are reached, and when they're left.
+data Frame { arrival: Duration, departure: Duration }
+
+pub type Reel { frames: List<Frame> }
+
+// The film freezes for a moment on each of the `gag_ticks`.
+pub fn Reel.new(ticks: Size, gag_ticks: [Int]) -> Reel {
+  require ticks >= 1
+
+  var frames = List<Frame>(), arrival = 0s
+  for tick in 0..ticks {
+    var departure = arrival
+    if tick == 0 { departure += opening_pause }
+    if gag_ticks.has(tick) { departure += gag_pause }
+    if tick == ticks - 1 { departure += closing_pause }
+    frames.push(Frame { arrival, departure })
+    arrival = departure + step_time
+  }
+
+  Reel { frames }
+}
+
+fn Reel.length(self) -> Duration { @frames[@frames.size - 1].departure }
+
+// Halfway through the step that leads to `tick`, or the film's start or end if there's no such
+// step.
+fn Reel.approach(self, tick: Int) -> Duration {
+  if tick == 0 { return 0s }
+  if tick == @frames.size { @length() } else { @frames[tick].arrival - step_time / 2 }
+}
+
+data Key { time: Duration, value: Text }
+
+// Html refuses any data in an animation's values. This is the only code that goes around that, and
+// it escapes them itself.
+fn Reel.animation(self, opening: Literal, keys: [Key]) -> Html {
+  if keys.all(key => key.value == keys[0].value) { return "" }
+
+  times = keys.map(key => (key.time.float_seconds() / @length().float_seconds()).to_fixed(7))
+  var element = "<{opening} dur='{@length().ms()}ms' repeatCount='indefinite' keyTimes='{times.join(";")}' values='"
+  element.add_html_escaped(keys.map(key => key.value).join(";"))
+  markup.any_html("{element}'/>\n")
+}
+
+// Keys that glide from each tick's value to the next, without those that change nothing.
+fn Reel.gliding(self, values: [Text]) -> List<Key> {
+  require values.size == @frames.size
+
+  var keys = List<Key>()
+  for tick, frame in @frames {
+    value = values[tick]
+    has_changed = tick == 0 or values[tick - 1] != value
+    will_change = tick == values.size - 1 or values[tick + 1] != value
+    if has_changed { keys.push(Key { time: frame.arrival, value }) }
+    if will_change and not (has_changed and frame.arrival == frame.departure) {
+      keys.push(Key { time: frame.departure, value })
+    }
+  }
+
+  keys
+}
+
+// Moves `content` to a point for each tick.
+pub fn Reel.moving(self, points: [(Int, Int)], content: Html) -> Html {
+  values = points.map(((x, y)) => "{x} {y}")
+  motion =
+    @animation("animateTransform attributeName='transform' type='translate'", @gliding(values))
+  "<g transform='translate({values[0]})'>{motion}{content}</g>"
+}
+
+// Turns `content` to an angle for each tick, in degrees clockwise.
+pub fn Reel.turning(self, angles: [Int], content: Html) -> Html {
+  values = angles.map(angle => "{angle}")
+  motion = @animation("animateTransform attributeName='transform' type='rotate'", @gliding(values))
+  "<g transform='rotate({values[0]})'>{motion}{content}</g>"
+}
+
+fn Reel.shown_between(self, start: Duration, end: Duration, content: Html) -> Html {
+  var keys = List<Key>()
+  if start > 0s { keys.push(Key { time: 0s, value: "0" }) }
+  keys.push(Key { time: start, value: "1" })
+  if end < @length() { keys.push(Key { time: end, value: "0" }) }
+  switch = @animation("animate attributeName='opacity' calcMode='discrete'", keys)
+  "<g opacity='{keys[0].value}'>{switch}{content}</g>\n"
+}
+
+// Shows `content` from tick `start` up to tick `end`, which may be the number of ticks.
+pub fn Reel.shown(self, start: Int, end: Int, content: Html) -> Html {
+  @shown_between(@approach(start), @approach(end), content)
+}
