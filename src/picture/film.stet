@@ -3,6 +3,7 @@ import markup
 import /src/near_miss { NearMiss }
 import /src/plan { Plan }
 import /src/show { Show }
+import ./asides
 import ./cast
 import ./ink { Lettering, black, cream, gold, side }
 import ./reel { Reel }
@@ -23,15 +24,17 @@ fn stage_scale(plan: Plan) -> F64 {
   min(to_fit, max_scale)
 }
 
-fn stage(show: Show, reel: Reel, height: Int) -> Html {
+fn stage(show: Show, misses: [NearMiss], reel: Reel, height: Int) -> Html {
   plan = show.scene.plan
   scale = stage_scale(plan)
   left = F64(margin) + (F64(stage_width) - F64(plan.width * side) * scale) / 2.0
   top = F64(stage_top) + (F64(height) - F64(plan.height * side) * scale) / 2.0
+  ghosts = misses.map(miss => reel.shown_in_pause(miss.tick, asides.ghost(show, miss)))
   """
     <g transform='translate({left.to_fixed(1)} {top.to_fixed(1)}) scale({scale.to_fixed(5)})'>
     {scenery.floors(plan)}{scenery.walls(plan)}{cast.doors(show, reel)}
-    {cast.figure(show, reel, :first)}{cast.figure(show, reel, :second)}</g>
+    {ghosts}{cast.figure(show, reel, :first)}{cast.figure(show, reel, :second)}
+    {asides.labels(show, reel, :first)}{asides.labels(show, reel, :second)}</g>
 
     """
 }
@@ -56,7 +59,7 @@ pub fn svg(show: Show, misses: [NearMiss]) -> Text {
   picture: Html = """
     <svg xmlns='http://www.w3.org/2000/svg' viewBox='0 0 {width} {height}' style='background:#231b16' font-family='Georgia, Liberation Serif, serif'>
     <title>{show.scene.title}</title>
-    {film_strip(height)}{ink.write(show.scene.title, width / 2, 64, heading)}{stage(show, reel, stage_height)}</svg>
+    {film_strip(height)}{ink.write(show.scene.title, width / 2, 64, heading)}{stage(show, misses, reel, stage_height)}</svg>
 
     """
 

@@ -98,3 +98,8 @@ fn Reel.shown_between(self, start: Duration, end: Duration, content: Html) -> Ht
 pub fn Reel.shown(self, start: Int, end: Int, content: Html) -> Html {
   @shown_between(@approach(start), @approach(end), content)
 }
+
+// Shows `content` while the film is frozen on `tick`.
+pub fn Reel.shown_in_pause(self, tick: Int, content: Html) -> Html {
+  @shown_between(@frames[tick].arrival, @frames[tick].departure, content)
+}

@@ -1,0 +1,82 @@
+// What's drawn over the stage for the audience: who's doing what, and what nearly happened.
+import markup
+import /src/activity { Activity }
+import /src/near_miss { NearMiss }
+import /src/scene { Role }
+import /src/show { Show }
+import ./ink { Lettering, black, side }
+import ./reel { Reel }
+
+const shoe: Html = """
+  <path d='M-11 -5h8l3 4q11 1 11 6v2h-22z' fill='#8a5a32' stroke='#231b16' stroke-width='1.2' stroke-linejoin='round'/>
+  <path d='M0 -2c-9 -11 3 -12 0 0c13 -4 7 -13 0 0l6 5M0 -2l-4 6' fill='none' stroke='#231b16' stroke-width='1.2'>
+  <animateTransform attributeName='transform' type='rotate' values='-16 0 -2;16 0 -2;-16 0 -2' dur='400ms' repeatCount='indefinite'/>
+  </path>
+  """
+
+// A label for someone who's standing still on `tick`. It goes on the side away from the other.
+fn bubble(show: Show, role: Role, tick: Int, words: Str, icon: Html? = none) -> Html {
+  plan = show.scene.plan
+  (own, other) = (show.pose(role, tick).square, show.pose(role.other(), tick).square)
+  is_above = own.y < other.y or (own.y == other.y and role == :first)
+  (x, y) = ink.middle_of(own)
+  middle = if is_above { y - 39 } else { y + 39 }
+  tail = if is_above { 9 } else { -9 }
+
+  icon_width = if icon is none { 0 } else { 28 }
+  words_width = min(ink.text_width(words, 15), 7 * side)
+  width = words_width + icon_width + 16
+
+  // It stays over the stage if it can.
+  left = max(min(x - width / 2, plan.width * side - width), min(0, x - width / 2) / 2)
+  style = Lettering { size: 15, max_width: words_width, color: black, anchor: :middle }
+  picture: Html = if icon is some(drawing) {
+    "<g transform='translate({left + 20} {middle + 1})'>{drawing}</g>"
+  } else {
+    ""
+  }
+
+  """
+    <path d='M{x - 6} {middle + tail}l6 {tail + tail / 2}l6 {-tail - tail / 2}z' fill='{ink.coat(role)}'/>
+    <rect x='{left}' y='{middle - 13}' width='{width}' height='26' rx='10' fill='#fffdf6' stroke='{ink.coat(role)}' stroke-width='2'/>
+    {picture}{ink.write(words, left + (width + icon_width) / 2, middle + 5, style)}
+    """
+}
+
+fn label(show: Show, role: Role, tick: Int, doing: Activity) -> Html? {
+  neighbor = show.scene.neighbor(role)
+  match doing {
+    :starting => bubble(show, role, tick, neighbor.name)
+    :errand(index) => bubble(show, role, tick, neighbor.errands[index].what)
+    :tying_shoelace => bubble(show, role, tick, "shoelace", shoe)
+    :meeting => bubble(show, role, tick, "{show.scene.neighbor(role.other()).name}!")
+    :walking | :turning | :finished => none
+  }
+}
+
+pub fn labels(show: Show, reel: Reel, role: Role) -> Html {
+  var parts = List<Html>(), tick = 0
+  for run in activity.activities(show, role).chunks_by(doing => doing) {
+    if label(show, role, tick, run[0]) is some(drawing) {
+      parts.push(reel.shown(tick, tick + run.size, drawing))
+    }
+
+    tick += run.size
+  }
+
+  Html.join(parts)
+}
+
+// The late neighbor's outline where they would have been, and the glance that would have followed.
+pub fn ghost(show: Show, miss: NearMiss) -> Html {
+  late = miss.pose_if_late(show, miss.late)
+  (x, y) = ink.middle_of(late.square)
+  (eye_x, eye_y) = ink.middle_of(miss.pose_if_late(show, miss.watcher).square)
+  (seen_x, seen_y) = ink.middle_of(miss.pose_if_late(show, miss.watcher.other()).square)
+  """
+    <path d='M{eye_x} {eye_y}L{seen_x} {seen_y}' stroke='{ink.coat(miss.watcher)}' stroke-width='4' stroke-linecap='round' stroke-dasharray='0 9'/>
+    <g transform='translate({x} {y}) rotate({45 * Int(late.facing) - 90})' fill='#fff' fill-opacity='.7' stroke='{ink.coat(miss.late)}' stroke-width='2' stroke-dasharray='4 2.5'>
+    <ellipse cx='-2' rx='10.5' ry='17'/><ellipse cx='12' rx='6' ry='3.4'/><circle r='9.5'/>
+    </g>
+    """
+}

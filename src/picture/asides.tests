@@ -1,0 +1,16 @@
+import /src/stage { part_of, scene_of }
+
+test "a shoelace gets one label for the whole wait, and an errand gets its own" {
+  ada = part_of("0,0,east 0,0,east 0,0,east 1,0,east 1,0,east 1,0,east", [4])
+  show = Show.new(scene_of(["AM#B"], ada: ["post at M for 2"]), ada, part_of("3,0,east ".repeat(6)))
+  drawing = labels(show, Reel.new(6, []), :first).text()
+  expect [">Ada<", ">shoelace<", ">post<", "<text"].map(piece => drawing.count(piece))
+    == [1, 1, 1, 3]
+}
+
+test "the ghost stands where the late neighbor would have been seen" {
+  ada = part_of("2,0,west 1,0,west 0,0,west")
+  show = Show.new(scene_of([".+A..+B"]), ada, part_of("6,0,west 6,0,west 5,0,west"))
+  drawing = ghost(show, near_miss.find_all(show)[0]).text()
+  expect drawing.contains("translate(60 20) rotate(180)") and drawing.contains("M220 20L60 20")
+}
