@@ -4,6 +4,7 @@ import /src/near_miss { NearMiss }
 import /src/plan { Plan }
 import /src/show { Show }
 import ./asides
+import ./cards
 import ./cast
 import ./ink { Lettering, black, cream, gold, side }
 import ./reel { Reel }
@@ -13,7 +14,9 @@ const width = 1280
 const margin = 70
 const stage_top = 100
 const stage_width = 850
+const min_stage_height = 300
 const max_stage_height = 620
+const gap = 24
 
 // Small plans aren't blown up beyond this.
 const max_scale = 1.6
@@ -50,16 +53,47 @@ fn film_strip(height: Int) -> Html {
     """
 }
 
+fn placed(x: Int, y: Int, content: Html) -> Html {
+  "<g transform='translate({x} {y})'>{content}</g>\n"
+}
+
+// Both lists go beside the stage, and shrink if they're taller than it.
+fn errand_lists(show: Show, reel: Reel, height: Int) -> Html {
+  left = margin + stage_width + gap
+  list_width = width - margin - left
+  first_height = cards.errand_list_height(show, :first)
+  scale = min(1.0, F64(height) / F64(first_height + cards.errand_list_height(show, :second)))
+  first = cards.errand_list(show, reel, :first, list_width)
+  second = placed(0, first_height, cards.errand_list(show, reel, :second, list_width))
+  placed(left, stage_top, "<g transform='scale({scale.to_fixed(4)})'>{first}{second}</g>")
+}
+
 pub fn svg(show: Show, misses: [NearMiss]) -> Text {
-  reel = Reel.new(show.ticks(), misses.map(miss => miss.tick))
   plan = show.scene.plan
-  stage_height = (F64(plan.height * side) * stage_scale(plan)).to_int_clamped(0, max_stage_height)
-  height = stage_top + stage_height + margin
-  heading = Lettering { size: 42, max_width: width - 2 * margin, color: gold, anchor: :middle }
+  reel = Reel.new(show.ticks(), misses.map(miss => miss.tick))
+  stage_height =
+    (F64(plan.height * side) * stage_scale(plan)).to_int_clamped(min_stage_height, max_stage_height)
+  inner_width = width - 2 * margin
+  cards_top = stage_top + stage_height + gap
+  timeline_top = cards_top + cards.title_card_height + gap / 2
+  calls_top = timeline_top + cards.timeline_height
+  height = calls_top + cards.call_list_height(misses) + gap
+
+  heading = Lettering { size: 42, max_width: inner_width, color: gold, anchor: :middle }
+  layers: List<Html> = [
+    film_strip(height),
+    ink.write(show.scene.title, width / 2, 64, heading),
+    errand_lists(show, reel, stage_height),
+    placed(margin, cards_top, cards.title_cards(show, misses, reel, inner_width)),
+    placed(margin, timeline_top, cards.timeline(show, misses, reel, inner_width)),
+    placed(margin, calls_top, cards.call_list(show, misses, inner_width)),
+    stage(show, misses, reel, stage_height),
+  ]
+
   picture: Html = """
     <svg xmlns='http://www.w3.org/2000/svg' viewBox='0 0 {width} {height}' style='background:#231b16' font-family='Georgia, Liberation Serif, serif'>
     <title>{show.scene.title}</title>
-    {film_strip(height)}{ink.write(show.scene.title, width / 2, 64, heading)}{stage(show, misses, reel, stage_height)}</svg>
+    {layers}</svg>
 
     """
 

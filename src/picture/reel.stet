@@ -103,3 +103,8 @@ pub fn Reel.shown(self, start: Int, end: Int, content: Html) -> Html {
 pub fn Reel.shown_in_pause(self, tick: Int, content: Html) -> Html {
   @shown_between(@frames[tick].arrival, @frames[tick].departure, content)
 }
+
+// Shows `content` for the last moments of the film, after any gag on its last tick.
+pub fn Reel.shown_at_close(self, content: Html) -> Html {
+  @shown_between(@length() - closing_pause, @length(), content)
+}
