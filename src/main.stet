@@ -17,6 +17,7 @@ data Options {
   scene: cli.FileOrDash,  // the floor plan and the errands, or - for standard input
   // save the SVG here. Without this it's printed, and the list goes to standard error
   out: cli.File?,
+  cones: Bool,         // draw what each neighbor can see
   script: Bool,        // also list what each neighbor does on every tick
   seed: Int = 1,       // another number gives another choreography
   effort: Effort = 1,  // search N times as hard
@@ -94,7 +95,7 @@ fn run(options: Options) {
   misses = near_miss.find_all(show)
   var words = report.closest_calls(show, misses)
   if options.script { words.add("\n{report.script(show)}") }
-  deliver(options.out?.path(), film.svg(show, misses), words) catch e {
+  deliver(options.out?.path(), film.svg(show, misses, has_cones: options.cones), words) catch e {
     fail Failure { exit_code: lost_output, message: "{e}" }
   }
 }

@@ -40,6 +40,13 @@ test "without --out, the picture is printed and the list goes to standard error"
   })
 }
 
+test "cones are drawn only when they're asked for" with scenarios {
+  with_tool(() => {
+    expect run_command("errand").stdout.count("<clipPath") == 0
+    expect run_command("errand --cones").stdout.count("<clipPath") == 2
+  })
+}
+
 test "the picture never replaces the scene" with scenarios {
   with_tool(() => {
     expect run_command("errand -o ./errand") == failure(2, "--out would overwrite the scene")

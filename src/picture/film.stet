@@ -2,10 +2,12 @@
 import markup
 import /src/near_miss { NearMiss }
 import /src/plan { Plan }
+import /src/scene { Role }
 import /src/show { Show }
 import ./asides
 import ./cards
 import ./cast
+import ./cones
 import ./ink { Lettering, black, cream, gold, side }
 import ./reel { Reel }
 import ./scenery
@@ -27,15 +29,21 @@ fn stage_scale(plan: Plan) -> F64 {
   min(to_fit, max_scale)
 }
 
-fn stage(show: Show, misses: [NearMiss], reel: Reel, height: Int) -> Html {
+fn stage(show: Show, misses: [NearMiss], reel: Reel, height: Int, has_cones: Bool) -> Html {
   plan = show.scene.plan
   scale = stage_scale(plan)
   left = F64(margin) + (F64(stage_width) - F64(plan.width * side) * scale) / 2.0
   top = F64(stage_top) + (F64(height) - F64(plan.height * side) * scale) / 2.0
+  views: List<Html> = if has_cones {
+    Role.all.map(role => cones.cone(show, reel, role))
+  } else {
+    []
+  }
+
   ghosts = misses.map(miss => reel.shown_in_pause(miss.tick, asides.ghost(show, miss)))
   """
     <g transform='translate({left.to_fixed(1)} {top.to_fixed(1)}) scale({scale.to_fixed(5)})'>
-    {scenery.floors(plan)}{scenery.walls(plan)}{cast.doors(show, reel)}
+    {scenery.floors(plan)}{views}{scenery.walls(plan)}{cast.doors(show, reel)}
     {ghosts}{cast.figure(show, reel, :first)}{cast.figure(show, reel, :second)}
     {asides.labels(show, reel, :first)}{asides.labels(show, reel, :second)}</g>
 
@@ -68,7 +76,7 @@ fn errand_lists(show: Show, reel: Reel, height: Int) -> Html {
   placed(left, stage_top, "<g transform='scale({scale.to_fixed(4)})'>{first}{second}</g>")
 }
 
-pub fn svg(show: Show, misses: [NearMiss]) -> Text {
+pub fn svg(show: Show, misses: [NearMiss], has_cones: Bool) -> Text {
   plan = show.scene.plan
   reel = Reel.new(show.ticks(), misses.map(miss => miss.tick))
   stage_height =
@@ -87,7 +95,7 @@ pub fn svg(show: Show, misses: [NearMiss]) -> Text {
     placed(margin, cards_top, cards.title_cards(show, misses, reel, inner_width)),
     placed(margin, timeline_top, cards.timeline(show, misses, reel, inner_width)),
     placed(margin, calls_top, cards.call_list(show, misses, inner_width)),
-    stage(show, misses, reel, stage_height),
+    stage(show, misses, reel, stage_height, has_cones),
   ]
 
   picture: Html = """

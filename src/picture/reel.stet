@@ -108,3 +108,9 @@ pub fn Reel.shown_in_pause(self, tick: Int, content: Html) -> Html {
 pub fn Reel.shown_at_close(self, content: Html) -> Html {
   @shown_between(@length() - closing_pause, @length(), content)
 }
+
+// A path that cuts to each outline as its tick approaches. The first has to be for tick 0.
+pub fn Reel.changing_path(self, outlines: [(Int, Text)]) -> Html {
+  keys = outlines.map(((tick, outline)) => Key { time: @approach(tick), value: outline })
+  "<path d='{keys[0].value}'>{@animation("animate attributeName='d' calcMode='discrete'", keys)}</path>"
+}
