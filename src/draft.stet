@@ -31,8 +31,9 @@ pub fn Draft.to_show(self, scene: Scene) -> Show {
   Show.new(scene, first, second) catch breach { panic("the search broke a rule: {breach}") }
 }
 
-// `errands_done` says, by role, how far the most promising attempt got.
-pub data NoDraft { is_impossible: Bool, errands_done: [Int; 2] }
+// `errands_done` says, by role, how far the most promising attempt got. It's none if even the first
+// tick is a sighting.
+pub data NoDraft { is_impossible: Bool, errands_done: [Int; 2]? }
 
 // One neighbor's half of a node.
 data Stance { spot: Spot, facings: Facings }
@@ -129,7 +130,7 @@ fn Search.route_to(self, last: Int, role: Int, last_facing: Facing) -> List<Step
 
 fn Search.failure(self, is_impossible: Bool) -> NoDraft {
   progress = @nodes.map(node => arrays.map(node.stances, stance => stance.spot.errands_done))
-  NoDraft { is_impossible, errands_done: progress.max_by(done => done[0] + done[1]) else [0, 0] }
+  NoDraft { is_impossible, errands_done: progress.max_by(done => done[0] + done[1]) }
 }
 
 pub fn find(scene: Scene, itineraries: [Itinerary; 2], max_nodes: Int) -> Draft {

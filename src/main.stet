@@ -46,6 +46,7 @@ fn read_scene(path: Path?) -> Scene {
 }
 
 fn explain(scene: Scene, failure: NoDraft) -> Text {
+  errands_done = failure.errands_done else return "one neighbor can see the other from the start"
   verdict = if failure.is_impossible {
     "there's no way to play this scene unseen. Try another door, a pillar or an alcove"
   } else {
@@ -54,7 +55,7 @@ fn explain(scene: Scene, failure: NoDraft) -> Text {
 
   progress = Role.all.map(role => {
     neighbor = scene.neighbor(role)
-    "{neighbor.name} finished {failure.errands_done[Int(role)]} of {neighbor.errands.size.with_noun("errand", "errands")}"
+    "{neighbor.name} finished {errands_done[Int(role)]} of {neighbor.errands.size.with_noun("errand", "errands")}"
   })
 
   "{verdict}. At best, {progress.join(" and ")}"

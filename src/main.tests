@@ -75,6 +75,10 @@ test "a scene that can't be played exits with 1" with scenarios {
   with_tool(() => {
     expect run_command("-", input: errand.replace("AM#B", "A#MB"))
       == failure(1, "Ada has no way to get to 'post'")
+    expect run_command("-", input: errand.replace("AM#B", "AM.B"))
+      == failure(1, "one neighbor can see the other from the start")
+    expect run_command("-", input: errand.replace("for 1", "for 2000000000")).stderr
+      .starts_with("farce: the search gave up, though there may be a way.")
     expect run_command("-", input: errand.replace("AM#B", "A+BM")) == failure(
       1,
       "there's no way to play this scene unseen. Try another door, a pillar or an alcove. "
