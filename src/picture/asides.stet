@@ -28,7 +28,7 @@ fn bubble(show: Show, role: Role, tick: Int, words: Str, icon: Html? = none) -> 
   width = words_width + icon_width + 16
 
   // It stays over the stage if it can.
-  left = max(min(x - width / 2, plan.width * side - width), min(0, x - width / 2) / 2)
+  left = max(min(x - width / 2, plan.width * side - width), 0)
   style = Lettering { size: 15, max_width: words_width, color: black, anchor: :middle }
   picture: Html = if icon is some(drawing) {
     "<g transform='translate({left + 20} {middle + 1})'>{drawing}</g>"

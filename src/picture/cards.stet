@@ -62,12 +62,21 @@ fn cards_for(show: Show, misses: [NearMiss]) -> List<Card> {
     },
   ]
 
-  for miss in misses {
+  for index, miss in misses {
     cards.push(Card {
       tick: miss.tick,
       headline: report.headline(show, miss),
       detail: report.what_if(show, miss),
     })
+
+    next_tick = misses.get(index + 1)?.tick else show.ticks()
+    if next_tick - miss.tick > 2 * near_miss.spacing {
+      cards.push(Card {
+        tick: miss.tick + near_miss.spacing,
+        headline: "Meanwhile…",
+        detail: "Still neither suspects a thing.",
+      })
+    }
   }
 
   cards

@@ -17,6 +17,13 @@ test "a near miss has a title card from its own tick, and a place on the list" {
   expect call_list(show, [], 1000).text().contains("They never came close")
 }
 
+test "a near miss's card doesn't stay up through a long lull" {
+  ada = part_of("2,0,west 1,0,west " + "0,0,west ".repeat(20))
+  bert = part_of("6,0,west 6,0,west " + "5,0,west ".repeat(20))
+  show = Show.new(scene_of([".+A..+B"]), ada, bert)
+  expect cards_for(show, near_miss.find_all(show)).map(card => card.tick) == [0, 2, 8]
+}
+
 test "an errand is listed with its place" {
   list = errand_list(two_doors(), Reel.new(4, []), :first, 300).text()
   expect list.contains(">feed the cat<") and list.contains(">M<")
