@@ -1,0 +1,4 @@
+#!/bin/sh
+# A building of 201 by 151 squares. Run it in an empty folder, with the built program in PROGRAM.
+set -e
+ROOMS=25 sh "$(dirname "$0")/../test/large.sh"
