@@ -13,3 +13,15 @@
 5. If I ask for a meeting, it's the last tick, after all the errands, and they're face to face.
 6. The picture shows the same choreography that was checked.
 7. I'm only told that my scene is impossible if it is.
+
+## Other rules
+- The rules are about ticks. The film glides between them, and a cone may brush the other neighbor on the way.
+- A pillar or a shut door blocks its whole square. A line of sight may graze one corner, but not squeeze between two.
+- An errand begins no sooner than the tick after arriving at its place, and can't be interrupted.
+- A neighbor who has finished stays in the building, and still mustn't see or be seen.
+- Standing still is shown as tying a shoelace, unless it's an errand, a turn of one or two ticks, or the rest at the end of a show with no meeting. Someone tying a shoelace can still see.
+- Near misses fewer than 6 ticks apart count as one, and only the best is listed.
+- The list is ordered by delay, and then by distance. The picture lists the first 6, and the printed list has them all.
+- For the sake of near misses, a show may run a quarter longer than the first way that's found, plus 12 ticks.
+- If the search for a first way outgrows its `--effort`, the command says that it gave up, and not that the scene is impossible.
+- `--out` refuses to replace the scene's own file.
