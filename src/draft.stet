@@ -4,7 +4,6 @@
 // unless it runs out of room. Along a given pair of routes, where one neighbor looks doesn't affect
 // where the other may. So a node holds every facing that each could have by then, and the turns of
 // the head are only chosen at the end.
-import arrays
 import ./itinerary { Itinerary, Spot, Step, to_part }
 import ./meeting
 import ./plan { Plan, Square }
@@ -46,6 +45,10 @@ type Search {
   queue: Heap<(Int, Int)> = Heap(),
   // For two spots, a bit for each pair of facings that some node already has.
   reached: Map<(Spot, Spot), u64> = Map(),
+}
+
+fn starting_stance(itinerary: Itinerary) -> Stance {
+  Stance { spot: itinerary.start(), facings: itinerary.start_facings() }
 }
 
 // Leaves out the facings in which someone with this stance would see `target`.
@@ -129,21 +132,21 @@ fn Search.route_to(self, last: Int, role: Int, last_facing: Facing) -> List<Step
 }
 
 fn Search.failure(self, is_impossible: Bool) -> NoDraft {
-  progress = @nodes.map(node => arrays.map(node.stances, stance => stance.spot.errands_done))
+  progress =
+    @nodes.map(node => [node.stances[0].spot.errands_done, node.stances[1].spot.errands_done])
   NoDraft { is_impossible, errands_done: progress.max_by(done => done[0] + done[1]) }
 }
 
 pub fn find(scene: Scene, itineraries: [Itinerary; 2], max_nodes: Int) -> Draft {
   var search = Search {}
-  starts =
-    arrays.map(itineraries, own => Stance { spot: own.start(), facings: own.start_facings() })
+  starts = [starting_stance(itineraries[0]), starting_stance(itineraries[1])]
   search.offer(scene.plan, itineraries, Node { stances: starts, tick: 0, parent: none })
 
   while search.queue.pop((a, b) => a < b) is some((_, index)) {
     node = search.nodes[index]
     if node.ending(scene, itineraries) is some(facings) {
       return Draft {
-        routes: arrays.map([0, 1], role => search.route_to(index, role, facings[role])),
+        routes: [search.route_to(index, 0, facings[0]), search.route_to(index, 1, facings[1])],
       }
     }
 

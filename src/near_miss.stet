@@ -1,5 +1,4 @@
 // Finds the ticks that would have been sightings if one neighbor were running a little late.
-import arrays
 import ./plan { Plan }
 import ./pose { Pose }
 import ./scene { Role }
@@ -31,7 +30,7 @@ pub type Recent = [Pose; max_delay + 1]
 
 // Before the first tick, everyone is waiting where they start.
 pub fn recent_poses(poses: [Pose], tick: Int) -> Recent {
-  arrays.map([0, 1, 2, 3], delay => poses[max(tick - delay, 0)])
+  [poses[tick], poses[max(tick - 1, 0)], poses[max(tick - 2, 0)], poses[max(tick - 3, 0)]]
 }
 
 fn gag_of(plan: Plan, late: Recent, delay: Delay, on_time: Recent, is_late_watching: Bool) -> Gag {

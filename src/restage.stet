@@ -2,7 +2,6 @@
 //
 // With the other's route fixed, every sighting and near miss can be foreseen. So this goes forward
 // a tick at a time, keeping the best way to have reached each spot and facing.
-import arrays
 import ./draft { Draft }
 import ./itinerary { Itinerary, Spot, Step }
 import ./meeting
@@ -42,7 +41,8 @@ type Hazards { tick: Int, other: Recent, known: Map<Square, [Facings; near_miss.
 // An index in the result is how late the other is.
 fn Hazards.on(edit self, plan: Plan, square: Square) -> [Facings; near_miss.max_delay + 1] {
   if @known.get(square) is some(exposed) { return exposed }
-  exposed = arrays.map(@other, pose => exposed_facings(plan, square, pose))
+  var exposed = [any_facing; near_miss.max_delay + 1]
+  for delay, pose in @other { exposed[delay] = exposed_facings(plan, square, pose) }
   @known[square] = exposed
   exposed
 }
@@ -98,7 +98,7 @@ fn Search.advance(self, leads: [Lead], edit hazards: Hazards) -> List<Lead> {
         added = toll + strain.of_tick(@scene, @itinerary, past[1], from, step)
         var child = Lead { step, parent, strain: lead.strain + added, tally: lead.tally }
         if is_near or exposed.any(when_late => when_late.has(facing)) {
-          own = arrays.map([step, past[0], past[1], past[2]], recent => recent.pose())
+          own = [step.pose(), past[0].pose(), past[1].pose(), past[2].pose()]
           (first, second) = if @brief.role == :first {
             (own, hazards.other)
           } else {

@@ -1,7 +1,6 @@
 // Sight cones. Each is a wedge that turns with the head, clipped to what can be seen from its
 // square.
 // They're only a drawing: src/sight.stet decides who sees whom.
-import arrays
 import markup
 import /src/plan { Plan, Square }
 import /src/scene { Role }
@@ -42,10 +41,8 @@ fn to_stage_units(squares: F64) -> Int {
 
 // Whether a shadow can bend at the top left corner of this square.
 fn View.has_corner_at(self, plan: Plan, square: Square) -> Bool {
-  [a, b, c, d] = arrays.map(
-    [(-1, -1), (0, -1), (-1, 0), (0, 0)],
-    ((dx, dy)) => @is_clear(plan, square.moved(dx, dy)),
-  )
+  (a, b) = (@is_clear(plan, square.moved(-1, -1)), @is_clear(plan, square.moved(0, -1)))
+  (c, d) = (@is_clear(plan, square.moved(-1, 0)), @is_clear(plan, square))
   not ((a == b and c == d) or (a == c and b == d))
 }
 
