@@ -13,7 +13,7 @@ can. It writes an animated SVG, which any browser plays, and a list of the close
 | `--cones` | Draws what each neighbor can see. |
 | `--script` | Adds a table of every tick to the list. A square is a column and a row, counted from 1. |
 | `--seed N` | Gives another choreography. The same seed gives the same one. |
-| `--effort N` | Searches N times as hard, up to 255. That can take N times as long, and up to about 250 MB for each. |
+| `--effort N` | Searches N times as hard, up to 255. That takes N times as long, and a very hard scene can use N times 250 MB. |
 
 It exits with 1 if it has no choreography, 2 for a bad scene or option, and 3 if it can't write.
 The example takes about a second, and a building of 200 by 150 squares about half a minute.
@@ -67,9 +67,9 @@ before anything is written. It's proved that whatever passes that check keeps th
 that it states. Ranking them neither adds nor loses any.
 
 **Only tested.**
-- The geometry of sight, which those proofs rely on, is compared with a separate slow model.
+- Those proofs take the geometry of sight and the plan's tiles as given. Sight is compared with a separate slow model.
 - A scene is called impossible only if it is. That's compared with trying everything on tiny plans.
-- A near miss's delay is the least that would do for that neighbor on that tick.
+- Near misses are found at all, and each one's delay is the least that would do for that neighbor on that tick.
 - The scene is read correctly, and the SVG and the words match the choreography.
 
 The search is a heuristic, so there may be a funnier show than the one that it finds.
