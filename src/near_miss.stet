@@ -30,6 +30,8 @@ pub type Recent = [Pose; max_delay + 1]
 
 // Before the first tick, everyone is waiting where they start.
 pub fn recent_poses(poses: [Pose], tick: Int) -> Recent {
+  claim every delay in 0..=max_delay { result[delay] == poses[max(tick - delay, 0)] }
+
   [poses[tick], poses[max(tick - 1, 0)], poses[max(tick - 2, 0)], poses[max(tick - 3, 0)]]
 }
 
@@ -67,6 +69,17 @@ fn miss_if_late(
 
 // The near miss with the least delay on this tick, if there is one.
 pub fn closest_at(plan: Plan, tick: Int, first: Recent, second: Recent) -> NearMiss? {
+  claim if result is some(miss) { miss.tick == tick }
+  claim if result is some(miss) {
+    one = first[if miss.late == :first { miss.delay } else { 0 }]
+    other = second[if miss.late == :second { miss.delay } else { 0 }]
+    if miss.watcher == :first {
+      sight.sees(plan, one, other.square)
+    } else {
+      sight.sees(plan, other, one.square)
+    }
+  }
+
   for delay in 1..=max_delay {
     if miss_if_late(plan, tick, :first, delay, first, second) is some(miss) { return miss }
     if miss_if_late(plan, tick, :second, delay, second, first) is some(miss) { return miss }
