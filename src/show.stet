@@ -1,7 +1,7 @@
 // A finished choreography. The searches only propose one, and `Show.new` is the only way to make it
 // a Show, which is what all the output is made from.
 import ./plan { Plan, Square }
-import ./pose { Pose }
+import ./pose { Facing, Pose }
 import ./scene { Errand, Neighbor, Role, Scene }
 import ./sight
 
@@ -17,6 +17,10 @@ pub type Breach =
   | collision
   | no_meeting
 
+spec fn starts_as_written(neighbor: Neighbor, pose: Pose) -> Bool {
+  pose.square == neighbor.start and (neighbor.facing is none or neighbor.facing == pose.facing)
+}
+
 // Each pose is on a floor or a door, and at most one step from the one before.
 spec fn walks(plan: Plan, poses: [Pose]) -> Bool {
   (every tick in 0..poses.size { plan.tile(poses[tick].square) is :floor | :door })
@@ -25,6 +29,29 @@ spec fn walks(plan: Plan, poses: [Pose]) -> Bool {
           + (poses[tick].square.y - poses[tick - 1].square.y).abs()
         <= 1
     }
+}
+
+// Whether the direction (dx, dy) is at most 90 degrees from the nose.
+spec fn is_not_behind(facing: Facing, dx: Int, dy: Int) -> Bool {
+  facing.dx * dx + facing.dy * dy >= 0
+}
+
+// The head turns by at most 90 degrees, and any step isn't backward.
+spec fn is_natural(from: Pose, to: Pose) -> Bool {
+  is_not_behind(to.facing, from.facing.dx, from.facing.dy)
+    and is_not_behind(to.facing, to.square.x - from.square.x, to.square.y - from.square.y)
+}
+
+spec fn moves_naturally(poses: [Pose]) -> Bool {
+  every tick in 1..poses.size { is_natural(poses[tick - 1], poses[tick]) }
+}
+
+// Their squares share a side, and each nose points straight at the other.
+spec fn are_face_to_face(one: Pose, other: Pose) -> Bool {
+  (dx, dy) = (other.square.x - one.square.x, other.square.y - one.square.y)
+  dx.abs() + dy.abs() == 1
+    and (one.facing.dx == dx and one.facing.dy == dy)
+    and (other.facing.dx == -dx and other.facing.dy == -dy)
 }
 
 // Each errand has its full time at its place, after the one before it and before tick `end`.
@@ -37,9 +64,11 @@ spec fn runs_errands(errands: [Errand], part: Part, end: Int) -> Bool {
     }
 }
 
+// The neighbor is already there on the tick before it starts.
 spec fn is_done(errand: Errand, poses: [Pose], start: Int, end: Int) -> Bool {
   1 <= start
     and start + errand.ticks <= end <= poses.size
+    and poses[start - 1].square == errand.square
     and every tick in start..start + errand.ticks {
       poses[tick].square == errand.square
         and (errand.facing is none or errand.facing == poses[tick].facing)
@@ -55,9 +84,10 @@ pub type Show {
 }
   claim @first.poses.size == @second.poses.size and @unseen_ticks >= 1
   claim @first.poses.size == @unseen_ticks + if @scene.meeting is none { 0 } else { 1 }
-  claim @first.poses[0].square == @scene.first.start
-  claim @second.poses[0].square == @scene.second.start
+  claim starts_as_written(@scene.first, @first.poses[0])
+  claim starts_as_written(@scene.second, @second.poses[0])
   claim walks(@scene.plan, @first.poses) and walks(@scene.plan, @second.poses)
+  claim moves_naturally(@first.poses) and moves_naturally(@second.poses)
   claim runs_errands(@scene.first.errands, @first, @unseen_ticks)
   claim runs_errands(@scene.second.errands, @second, @unseen_ticks)
 
@@ -76,15 +106,17 @@ pub type Show {
       or @second.poses[tick].square != @first.poses[tick - 1].square
   }
 
-  // At the meeting, one of them is on its place and each sees the other.
+  // At the meeting, one of them is on its place, they're face to face, and each sees the other.
   claim if @scene.meeting is some(place) {
     (@first.poses[@unseen_ticks].square == place or @second.poses[@unseen_ticks].square == place)
+      and are_face_to_face(@first.poses[@unseen_ticks], @second.poses[@unseen_ticks])
       and sight.sees(@scene.plan, @first.poses[@unseen_ticks], @second.poses[@unseen_ticks].square)
       and sight.sees(@scene.plan, @second.poses[@unseen_ticks], @first.poses[@unseen_ticks].square)
   }
 
 pub fn Show.new(take scene: Scene, take first: Part, take second: Part) -> Show {
   claim if succeeds { identical(result.scene, old scene) }
+  claim if succeeds { result.first == old first and result.second == old second }
 
   unseen_ticks = first.poses.size - if scene.meeting is none { 0 } else { 1 }
   if unseen_ticks < 1 or second.poses.size != first.poses.size { fail Breach.unequal_lengths }
@@ -117,6 +149,8 @@ pub fn trade_places(from: Square, to: Square, other_from: Square, other_to: Squa
 
 // They have to be nose to nose, with one of them on `place`.
 fn check_meeting(plan: Plan, place: Square, one: Pose, other: Pose) {
+  claim if succeeds { are_face_to_face(one, other) }
+
   is_meeting = (one.square == place or other.square == place)
     and one.square.steps_to(other.square) == 1
     and one.square.moved(one.facing.dx, one.facing.dy) == other.square
@@ -129,7 +163,8 @@ fn check_meeting(plan: Plan, place: Square, one: Pose, other: Pose) {
 
 fn check_walk(plan: Plan, neighbor: Neighbor, poses: [Pose]) {
   require poses.size >= 1
-  claim if succeeds { poses[0].square == neighbor.start and walks(plan, poses) }
+  claim if succeeds { starts_as_written(neighbor, poses[0]) }
+  claim if succeeds { walks(plan, poses) and moves_naturally(poses) }
 
   if poses[0].square != neighbor.start
       or not plan.tile(neighbor.start).is_walkable

@@ -28,6 +28,16 @@ test "refuses a leap, a walk through something solid, and a start somewhere else
   expect with_errands("1,0,north", []) fails :wrong_start
 }
 
+test "refuses a sharp turn, a step backward, and a start that faces the wrong way" {
+  expect with_errands("0,0,north 0,0,southeast", []) fails :bad_step
+  expect with_errands("0,0,north 1,0,northwest", []) fails :bad_step
+
+  var scene = scene_of(["A#B"])
+  scene.second.facing = :east
+  expect Show.new(scene, part_of("0,0,west"), part_of("2,0,east")) succeeds
+  expect Show.new(scene, part_of("0,0,east"), part_of("2,0,northeast")) fails :wrong_start
+}
+
 fn side_by_side(ada: Str, bert: Str, ending: Str = "") -> Show {
   Show.new(scene_of(["ABC"], ending: ending), part_of(ada), part_of(bert))
 }
@@ -46,4 +56,18 @@ test "a meeting is nose to nose, at its place, on the last tick" {
   expect side_by_side(ada, bert, "meet at C") fails :no_meeting
   expect side_by_side(ada, "1,0,north 1,0,north", "meet at B") fails :no_meeting
   expect side_by_side("{ada} 0,0,east", "{bert} 1,0,west", "meet at B") fails :seen
+}
+
+test "it's no meeting to see each other across a room, over a corner or with a sidelong look" {
+  (rows, ada, bert) = each(
+    (["A.B", "..."], "0,0,north 0,0,east", "2,0,north 2,0,west"),
+    (["A..", ".B."], "0,0,northeast 0,0,southeast", "1,1,southwest 1,1,northwest"),
+    (["AB.", "..."], "0,0,north 0,0,northeast", "1,0,north 1,0,west"),
+  )
+
+  expect Show.new(
+    scene_of(rows, ending: "meet at A"),
+    part_of(ada),
+    part_of(bert),
+  ) fails :no_meeting
 }
