@@ -25,6 +25,48 @@ pub table Gag | appeal: Int {
 // `distance` steps away.
 pub data NearMiss { tick: Int, late: Role, delay: Delay, watcher: Role, distance: Int, gag: Gag }
 
+// A neighbor who's `delay` ticks late waits that long at the start, and then plays the same part.
+spec fn delayed(poses: [Pose], tick: Int, delay: Int) -> Pose {
+  require 0 <= tick < poses.size and delay >= 0
+
+  if tick < delay { poses[0] } else { poses[tick - delay] }
+}
+
+spec fn are_unseen(plan: Plan, first: Pose, second: Pose) -> Bool {
+  opaque
+  not sight.sees(plan, first, second.square) and not sight.sees(plan, second, first.square)
+}
+
+// With these poses, the near miss's watcher sees the other, from its distance.
+spec fn describes_sighting(plan: Plan, miss: NearMiss, first: Pose, second: Pose) -> Bool {
+  (watcher, target) = if miss.watcher == :first { (first, second) } else { (second, first) }
+  sight.sees(plan, watcher, target.square)
+    and miss.distance
+      == (first.square.x - second.square.x).abs() + (first.square.y - second.square.y).abs()
+}
+
+// Nobody would be seen on `tick`, whichever of them was `delay` ticks late.
+spec fn can_spare(show: Show, tick: Int, delay: Int) -> Bool {
+  require 0 <= tick < show.unseen_ticks and delay >= 0
+
+  (first, second) = (show.first.poses, show.second.poses)
+  are_unseen(show.scene.plan, delayed(first, tick, delay), second[tick])
+    and are_unseen(show.scene.plan, first[tick], delayed(second, tick, delay))
+}
+
+// It comes before any meeting, it's the sighting that it says with its delay, and no shorter delay
+// of either neighbor would be a sighting on its tick.
+pub spec fn is_true_of(show: Show, miss: NearMiss) -> Bool {
+  0 <= miss.tick < show.unseen_ticks
+    and describes_sighting(
+      show.scene.plan,
+      miss,
+      delayed(show.first.poses, miss.tick, if miss.late == :first { miss.delay } else { 0 }),
+      delayed(show.second.poses, miss.tick, if miss.late == :second { miss.delay } else { 0 }),
+    )
+    and every delay in 0..miss.delay { can_spare(show, miss.tick, delay) }
+}
+
 // A neighbor's pose now and on the ticks before, so that an index is a delay.
 pub type Recent = [Pose; max_delay + 1]
 
@@ -73,10 +115,12 @@ pub fn closest_at(plan: Plan, tick: Int, first: Recent, second: Recent) -> NearM
   claim if result is some(miss) {
     one = first[if miss.late == :first { miss.delay } else { 0 }]
     other = second[if miss.late == :second { miss.delay } else { 0 }]
-    if miss.watcher == :first {
-      sight.sees(plan, one, other.square)
-    } else {
-      sight.sees(plan, other, one.square)
+    describes_sighting(plan, miss, one, other)
+  }
+
+  claim every delay in 1..=max_delay {
+    if not (result is some(miss) and miss.delay <= delay) {
+      are_unseen(plan, first[delay], second[0]) and are_unseen(plan, first[0], second[delay])
     }
   }
 
@@ -122,22 +166,49 @@ pub fn NearMiss.pose_if_late(self, show: Show, role: Role) -> Pose {
   show.pose(role, if role == @late { max(@tick - @delay, 0) } else { @tick })
 }
 
+fn miss_on(show: Show, tick: Int) -> NearMiss? {
+  require 0 <= tick < show.unseen_ticks
+  claim if result is some(miss) { miss.tick == tick and is_true_of(show, miss) }
+  claim if result is none {
+    every delay in 1..=max_delay { can_spare(show, tick, delay) }
+  }
+
+  (first, second) = (recent_poses(show.first.poses, tick), recent_poses(show.second.poses, tick))
+  prove can_spare(show, tick, 0)
+  prove every delay in 0..=max_delay {
+    first[delay] == delayed(show.first.poses, tick, delay)
+      and second[delay] == delayed(show.second.poses, tick, delay)
+  }
+
+  prove every delay in 0..=max_delay {
+    can_spare(show, tick, delay)
+      == (are_unseen(show.scene.plan, first[delay], second[0])
+        and are_unseen(show.scene.plan, first[0], second[delay]))
+  }
+
+  closest_at(show.scene.plan, tick, first, second)
+}
+
 // The show's near misses, in the order that they happen.
 pub fn find_all(show: Show) -> List<NearMiss> {
-  // Each one comes before the meeting, and is a sighting with its delay.
-  claim every miss in result {
-    0 <= miss.tick < show.unseen_ticks
-      and sight.sees(
-        show.scene.plan,
-        miss.pose_if_late(show, miss.watcher),
-        miss.pose_if_late(show, miss.watcher.other()).square,
-      )
+  claim every miss in result { is_true_of(show, miss) }
+
+  // These two spell out the numbers in NOTES.md, so that they judge the constants too.
+  claim every i in 1..result.size { result[i - 1].tick + 6 <= result[i].tick }
+  claim if result.is_empty() {
+    every tick in 0..show.unseen_ticks {
+      every delay in 1..=3 { can_spare(show, tick, delay) }
+    }
   }
 
   var misses = List<NearMiss>(), tally = Tally.new()
   for tick in 0..show.unseen_ticks {
-    (first, second) = (recent_poses(show.first.poses, tick), recent_poses(show.second.poses, tick))
-    miss = closest_at(show.scene.plan, tick, first, second) else continue
+    invariant tally.latest?.tick == misses.last()?.tick
+    invariant every miss in misses { miss.tick < tick }
+    invariant every miss in misses { is_true_of(show, miss) }
+    invariant every i in 1..misses.size { misses[i - 1].tick + 6 <= misses[i].tick }
+
+    miss = miss_on(show, tick) else continue
     match tally.add(miss) {
       :added => misses.push(miss)
       :replaced_latest => misses[misses.size - 1] = miss
@@ -151,6 +222,10 @@ pub fn find_all(show: Show) -> List<NearMiss> {
 // The narrowest first, and among those the nearest.
 pub fn closest_first(misses: [NearMiss]) -> List<NearMiss> {
   claim is_permutation(result, misses)
+  claim every i in 1..result.size {
+    (above, below) = (result[i - 1], result[i])
+    above.delay < below.delay or (above.delay == below.delay and above.distance <= below.distance)
+  }
 
   misses.sorted_by(miss => (miss.delay, miss.distance))
 }
