@@ -1,3 +1,5 @@
+import ./sight_model
+
 // Whether someone on A, looking that way, sees someone on B.
 fn a_sees_b(rows: [Str], facing: Facing) -> Bool {
   plan = Plan.parse(rows)
@@ -38,59 +40,41 @@ test "a shoulder that sticks out past a pillar is seen" {
 
 type Coordinate = Int where 0 <= it < 7
 
-// A model that shares nothing with the code. It measures angles, and creeps along each line in
-// steps so small that they land exactly on every corner that the line meets.
-fn model_sees(solid: Set<(Int, Int)>, eye: (Int, Int), facing: Facing, target: (Int, Int)) -> Bool {
-  if eye == target { return true }
-  (dx, dy) = (target.0 - eye.0, target.1 - eye.1)
-  bearing = F64(dx).atan2(F64(-dy)).to_degrees()
-  off_nose = (bearing - 45.0 * F64(Int(facing))).to_radians()
-  if off_nose.cos() < 0.7071 { return false }
+table Obstacle | symbol: Str {
+  wall         | "#"
+  pillar       | "o"
+  door         | "+"
+  outside      | " "
+}
 
-  [(0, 0), (1, 1), (1, -1), (-1, 1), (-1, -1)].any(((px, py)) => {
-    (run, rise) = (4 * dx + px, 4 * dy + py)
-    steps = 2 * max(run.abs(), 1) * max(rise.abs(), 1)
-    side = 4 * steps
-    for step in 0..steps {
-      (x, y) = (eye.0 * side + side / 2 + run * step, eye.1 * side + side / 2 + rise * step)
-      (column, row) = (x / side, y / side)
-      is_blocked = match (x % side == 0, y % side == 0) {
-        (false, false) => solid.has((column, row))
-        (true, true) if run * rise > 0 =>
-          solid.has_all(Set.of([(column - 1, row), (column, row - 1)]))
-        (true, true) => solid.has_all(Set.of([(column - 1, row - 1), (column, row)]))
-        else => false
-      }
-
-      if is_blocked { return false }
-    }
-
-    true
-  })
+// Compares the view from `eye` of every floor and doorway.
+fn expect_same_view(rows: [Text], eye: Square, facing: Facing) {
+  plan = Plan.parse(rows.map(row => row[..]))
+  watcher = Pose { square: eye, facing }
+  for target in plan.squares() {
+    if rows[target.y][target.x] is not '.' | '+' { continue }
+    expect sees(plan, watcher, target) == sight_model.sees(rows, watcher, target)
+  }
 }
 
 test "sight agrees with a slow model" (
-  walls: List<(Coordinate, Coordinate)>,
+  obstacles: List<(Coordinate, Coordinate, Obstacle)>,
   eye: (Coordinate, Coordinate),
+  is_in_doorway: Bool,
   facing: Facing,
 ) {
-  var rows = List<Text>(), solid = Set<(Int, Int)>()
-  for y in 0..7 {
-    rows.push("")
-    for x in 0..7 {
-      is_wall = walls.any(wall => wall.0 == x and wall.1 == y) and (x != eye.0 or y != eye.1)
-      if is_wall { solid.add((x, y)) }
-      rows[y].add(if is_wall { "#" } else { "." })
-    }
-  }
+  var symbols = [["."; 7]; 7]
+  for (x, y, obstacle) in obstacles { symbols[y][x] = obstacle.symbol }
+  symbols[eye.1][eye.0] = if is_in_doorway { "+" } else { "." }
+  expect_same_view(symbols.map(row => row.join("")), Square { x: eye.0, y: eye.1 }, facing)
+}
 
-  plan = Plan.parse(rows.map(row => row[..]))
-  watcher = Pose { square: Square { x: eye.0, y: eye.1 }, facing }
-  for y in 0..7 {
-    for x in 0..7 {
-      if solid.has((x, y)) { continue }
-      expect sees(plan, watcher, Square { x, y })
-        == model_sees(solid, (eye.0, eye.1), facing, (x, y))
-    }
-  }
+test "sight agrees with the model down a long gallery" {
+  rows: List<Text> = [
+    "..........o.........................#...",
+    "....................+...................",
+    "...............................o.......+",
+  ]
+
+  expect_same_view(rows, Square { x: 0, y: each(0..3) }, :east)
 }
