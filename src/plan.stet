@@ -30,6 +30,7 @@ pub type Plan {
   pub readonly marks: Map<Char, Square>,
   tiles: List<Tile>,
 }
+  claim @tiles.size == @height * @width
 
 // `row` counts from 0.
 pub data PlanError { row: Int, message: Text }
@@ -45,12 +46,48 @@ fn tile_of(symbol: Char) -> Tile? {
   }
 }
 
+// What README.md says that a row has in column `x`.
+spec fn drawn(row: Str, x: Int) -> Tile {
+  match row.char_list().get(x) else ' ' {
+    '#' => :wall
+    '+' => :door
+    'o' => :pillar
+    ' ' => :outside
+    else => :floor
+  }
+}
+
+spec fn is_marked(rows: [Str], square: Square, mark: Char) -> Bool {
+  rows.get(square.y) is some(row) and row.char_list().get(square.x) == mark
+}
+
 // Rows may differ in length. Whatever lies past the end of one is outside the building.
 pub fn Plan.parse(rows: [Str]) -> Plan {
+  claim if succeeds { result.height == rows.size }
+  claim if succeeds {
+    every y in 0..rows.size {
+      every x: Int { result.tile(Square { x, y }) == drawn(rows[y], x) }
+    }
+  }
+
+  claim if succeeds {
+    every mark, square in result.marks { is_marked(rows, square, mark) }
+  }
+
   width = rows.map(row => row.size).max() else 0
   var tiles = List<Tile>(), marks = Map<Char, Square>()
   for y, row in rows {
+    invariant tiles.size == y * width
+    invariant every j in 0..y {
+      every i in 0..width { tiles.get(j * width + i) == drawn(rows[j], i) }
+    }
+
+    prove row.char_list().size <= width
+    spec above = tiles
     for x, symbol in row.char_list() {
+      invariant tiles.size == above.size + x and above.is_prefix_of(tiles)
+      invariant every i in 0..x { tiles[above.size + i] == drawn(row, i) }
+
       tile = tile_of(symbol) else {
         message = "'{symbol}' can't be in a plan. Use # . + o, or a letter or digit for a place"
         fail PlanError { row: y, message }
@@ -84,6 +121,8 @@ pub fn Plan.squares(self) -> List<Square> {
 }
 
 pub fn Plan.tile(self, square: Square) -> Tile {
+  claim if square.y < 0 or square.y >= @height { result == :outside }
+
   if 0 <= square.x < @width and 0 <= square.y < @height { @tiles[@index(square)] } else { :outside }
 }
 
