@@ -2,7 +2,7 @@
 import ./plan { Plan, Square }
 import ./pose { Facing, Facings, Pose, any_facing }
 import ./scene { Neighbor, Role, Scene }
-import ./show { Part }
+import ./show { Part, Show, walks }
 
 // A neighbor's square, the number of errands finished, and the ticks spent so far on the next one.
 pub data Spot { square: Square, errands_done: Int, ticks_worked: Int }
@@ -37,15 +37,54 @@ pub type Itinerary { plan: Plan, neighbor: Neighbor, legs: List<Leg> }
 // Walls or pillars shut a neighbor off from somewhere that they have to go.
 pub data Unreachable { name: Text, goal: Text }
 
+// Follows a walk back from `tick` to its start.
+proof fn retrace(plan: Plan, distances: [Int?], poses: [Pose], tick: Int) {
+  require plan.is_closed(distances) and walks(plan, poses)
+  require 0 <= tick < poses.size and plan.has_distance(distances, poses[tick].square)
+  claim plan.has_distance(distances, poses[0].square)
+
+  if tick > 0 { retrace(plan, distances, poses, tick - 1) }
+}
+
+// The places of a neighbor's errands, and then of any meeting.
+spec fn goal_of(scene: Scene, role: Role, leg: Int) -> Square? {
+  if scene.neighbor(role).errands.get(leg) is some(errand) { errand.square } else { scene.meeting }
+}
+
+proof fn show_reaches_goal(show: Show, role: Role, leg: Int, goal: Square, distances: [Int?]) {
+  plan = show.scene.plan
+
+  require goal_of(show.scene, role, leg) == goal
+  require if plan.tile(goal) != :outside {
+    plan.has_distance(distances, goal) and plan.is_closed(distances)
+  }
+
+  claim plan.has_distance(distances, show.scene.neighbor(role).start)
+
+  part = show.part(role)
+  tick = part.errand_starts.get(leg) else show.unseen_ticks
+  prove plan.tile(goal) != :outside
+  retrace(plan, distances, part.poses, tick)
+}
+
 pub fn Itinerary.new(scene: Scene, role: Role) -> Itinerary {
+  // Nobody is said to be shut off in a scene that can be played.
+  claim if fails {
+    every show: Show { not identical(show.scene, scene) }
+  }
+
   neighbor = scene.neighbor(role)
   var goals = neighbor.errands.map(errand => (errand.square, "'{errand.what}'"))
   if scene.meeting is some(place) { goals.push((place, "the meeting")) }
 
   var itinerary = Itinerary { plan: scene.plan, neighbor, legs: [] }
-  for (square, goal) in goals {
+  for leg, (square, goal) in goals {
     distances = scene.plan.distances_to(square)
     if distances[scene.plan.index(neighbor.start)] is none {
+      prove every show: Show { not identical(show.scene, scene) } by {
+        if identical(show.scene, scene) { show_reaches_goal(show, role, leg, square, distances) }
+      }
+
       fail Unreachable { name: neighbor.name, goal }
     }
 

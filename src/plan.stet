@@ -126,16 +126,72 @@ pub fn Plan.tile(self, square: Square) -> Tile {
   if 0 <= square.x < @width and 0 <= square.y < @height { @tiles[@index(square)] } else { :outside }
 }
 
+pub spec fn Plan.has_distance(self, distances: [Int?], square: Square) -> Bool {
+  0 <= square.x < @width
+    and 0 <= square.y < @height
+    and distances.get(square.y * @width + square.x) is some(some(_))
+}
+
+// Each floor or door beside `square` has a distance.
+spec fn Plan.has_spread(self, distances: [Int?], square: Square) -> Bool {
+  every next: Square {
+    if (next.x - square.x).abs() + (next.y - square.y).abs() == 1
+        and @tile(next) is :floor | :door {
+      @has_distance(distances, next)
+    }
+  }
+}
+
+// No step leads out of the squares that have a distance.
+pub spec fn Plan.is_closed(self, distances: [Int?]) -> Bool {
+  every square: Square {
+    if @has_distance(distances, square) { @has_spread(distances, square) }
+  }
+}
+
+spec fn is_queued(queue: [(Square, Int)], square: Square) -> Bool {
+  any item in queue { item.0 == square }
+}
+
 // The length of the shortest walk to `goal` from each square, by index, or none if there's no way.
 pub fn Plan.distances_to(self, goal: Square) -> List<Int?> {
+  claim if @tile(goal) != :outside { @has_distance(result, goal) and @is_closed(result) }
+
   var distances: List<Int?> = List.filled(@area(), none)
   var queue = Deque<(Square, Int)>()
   distances[@index(goal)] = 0
   queue.push_back((goal, 0))
   while queue.pop_front() is some((square, distance)) {
-    for next in square.around() {
+    invariant if @tile(goal) != :outside { @has_distance(distances, goal) }
+    invariant if @tile(goal) != :outside {
+      every other: Square {
+        if @has_distance(distances, other) {
+          @has_spread(distances, other) or is_queued(queue.items(), other)
+        }
+      }
+    }
+
+    for side, next in square.around() {
+      invariant if @tile(goal) != :outside { @has_distance(distances, goal) }
+      invariant every i in 0..side {
+        if @tile(square.around()[i]).is_walkable { @has_distance(distances, square.around()[i]) }
+      }
+
+      invariant if @tile(goal) != :outside {
+        every other: Square {
+          if @has_distance(distances, other) and other != square {
+            @has_spread(distances, other) or is_queued(queue.items(), other)
+          }
+        }
+      }
+
       if @tile(next).is_walkable and distances[@index(next)] is none {
+        spec before = distances
         distances[@index(next)] = distance + 1
+        prove every other: Square {
+          @has_distance(distances, other) == (other == next or @has_distance(before, other))
+        }
+
         queue.push_back((next, distance + 1))
       }
     }

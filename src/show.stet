@@ -22,7 +22,7 @@ spec fn starts_as_written(neighbor: Neighbor, pose: Pose) -> Bool {
 }
 
 // Each pose is on a floor or a door, and at most one step from the one before.
-spec fn walks(plan: Plan, poses: [Pose]) -> Bool {
+pub spec fn walks(plan: Plan, poses: [Pose]) -> Bool {
   (every tick in 0..poses.size { plan.tile(poses[tick].square) is :floor | :door })
     and every tick in 1..poses.size {
       (poses[tick].square.x - poses[tick - 1].square.x).abs()
