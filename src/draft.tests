@@ -1,5 +1,6 @@
 import ./itinerary { Unreachable }
 import ./scene { Neighbor }
+import ./sketch { Sketch }
 import ./stage { TinyScene, scene_of }
 
 fn drafted(scene: Scene, max_nodes: Int = 100_000) -> Show {
@@ -94,9 +95,7 @@ fn model_is_possible(scene: Scene) -> Bool {
   false
 }
 
-test "a scene is called impossible exactly when trying everything finds no way" (tiny: TinyScene) {
-  set_time_limit(120s)
-  scene = tiny.scene()
+fn expect_true_verdict(scene: Scene) {
   _ = drafted(scene) catch e {
     expect e is Unreachable(_) | NoDraft(NoDraft { is_impossible: true, .. })
     expect not model_is_possible(scene)
@@ -104,4 +103,28 @@ test "a scene is called impossible exactly when trying everything finds no way" 
   }
 
   expect model_is_possible(scene)
+}
+
+test "a scene is called impossible exactly when trying everything finds no way" (tiny: TinyScene) {
+  set_time_limit(120s)
+  expect_true_verdict(tiny.scene())
+}
+
+test "so is one with any errands, facings and meeting place" (seed: Int, is_corridor: Bool) {
+  set_time_limit(120s)
+  (width, height) = if is_corridor { (1, 6) } else { (2, 3) }
+  expect_true_verdict(Sketch.new(seed, width, height, max_errands: 2).scene)
+}
+
+test "they're said to be in view from the start only if no way of facing would help" (seed: Int) {
+  scene = Sketch.new(seed, 3, 3, max_errands: 0).scene
+  is_in_view = model_starts(scene.first)
+      .all(a => sight.sees(scene.plan, a.pose(), scene.second.start))
+    or model_starts(scene.second).all(b => sight.sees(scene.plan, b.pose(), scene.first.start))
+
+  if is_in_view {
+    expect drafted(Scene { ..scene, meeting: none }) fails NoDraft { errands_done: none, .. }
+  } else {
+    expect drafted(Scene { ..scene, meeting: none }) succeeds
+  }
 }

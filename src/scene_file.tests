@@ -1,3 +1,5 @@
+import ./sketch { Sketch }
+
 const sample = """
   // A comment.
   title Wash Day
@@ -32,6 +34,11 @@ test "reads every part of a scene" {
 test "the title and the meeting are optional" {
   scene = parse("plan\n AB\nneighbor Ada at A\nneighbor Bert at B")
   expect scene.title == default_title and scene.meeting is none
+}
+
+test "any scene is read as it was meant" (seed: Int) {
+  written = Sketch.new(seed, 6, 4, max_errands: 5)
+  expect parse(written.text) == written.scene
 }
 
 // The error for the sample with one piece replaced.
