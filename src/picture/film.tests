@@ -1,7 +1,27 @@
+import /src/rehearsal { Rehearsal }
 import /src/stage { part_of, scene_of }
+import ./continuity
 
 test "the cartoonist's words can't become markup" {
   scene = scene_of(["A#B"], ending: "title <script>Tom & Jerry</script>")
   picture = svg(Show.new(scene, part_of("0,0,east"), part_of("2,0,west")), [], has_cones: true)
   expect picture.contains("&lt;script&gt;Tom &amp; Jerry") and not picture.contains("<script")
+}
+
+fn expect_true_picture(played: Rehearsal, has_cones: Bool) {
+  picture = svg(played.show, near_miss.find_all(played.show), has_cones)
+  continuity.expect_same_show(played.scene_text, played.words, picture)
+}
+
+test "an example's picture shows what its script says" {
+  set_time_limit(120s)
+  expect_true_picture(
+    rehearsal.of_example(each(rehearsal.wash_day, rehearsal.corridor)),
+    has_cones: true,
+  )
+}
+
+test "a random scene's picture shows what its script says" (seed: Int, has_cones: Bool) {
+  set_time_limit(120s)
+  expect_true_picture(rehearsal.of_sketch(seed), has_cones)
 }
