@@ -1,17 +1,5 @@
 import /src/sight
-
-fn is_inside(outline: [(Int, Int)], x: F64, y: F64) -> Bool {
-  var crossings = 0
-  for i, (ax, ay) in outline {
-    (bx, by) = outline[(i + 1) % outline.size]
-    if (F64(ay) > y) != (F64(by) > y)
-        and x < F64(ax) + (y - F64(ay)) * F64(bx - ax) / F64(by - ay) {
-      crossings += 1
-    }
-  }
-
-  crossings % 2 == 1
-}
+import ./viewer { is_inside }
 
 test "a shut door stops the view, and an open one doesn't" {
   plan = Plan.parse([".+."])

@@ -2,9 +2,11 @@
 // things by their shapes and colors, and tells the time by the marker on the timeline.
 import /src/plan { Square }
 import /src/pose { Facing, Pose }
-import /src/printout { Printout }
+import /src/printout { Call, Printout }
 import /src/proofreader
-import /src/scene { Role }
+import /src/scene { Role, Scene }
+import /src/scene_file
+import /src/sight_model
 import ./ink
 import ./viewer { Film, Placement, Shape }
 
@@ -12,6 +14,10 @@ const bricks = "url(#bricks)"
 const plinth = "#a8946f"
 const door_wood = "#b5702f"
 const nose = "#eba583"
+const ghost_white = "#fff"
+const label_paper = "#fffdf6"
+const card_backing = "#15100c"
+const badge_radius = 11.0
 const side = 40.0
 
 // What's showing at one moment. `stage` is the top left corner of the plan.
@@ -72,24 +78,45 @@ fn squares_with(rows: [Text], symbol: u8) -> List<Square> {
   squares
 }
 
-pub fn expect_same_show(scene_text: Str, words: Printout, svg: Str) {
-  rows = proofreader.rows_of(scene_text)
+fn Screen.marker(self) -> Shape { only(@filled("path", ink.cream)) }
+
+fn Screen.texts(self) -> List<Str> {
+  @shapes.filter(shape => shape.name == "text").map(shape => shape.text)
+}
+
+pub fn expect_same_show(scene_text: Str, words: Printout, svg: Str, has_cones: Bool) {
+  (scene, rows) = (scene_file.parse(scene_text), proofreader.rows_of(scene_text))
   film = Film.parse(svg)
   still = film.still()
-  Screen(still, 0.0).expect_building(rows)
-  Screen(still, 0.0).expect_figures(words, 0)
+  poster = Screen(still, 0.0)
+  poster.expect_building(rows)
+  poster.expect_figures(words, 0)
+  poster.expect_ghost(words, none)
+  poster.expect_call_list(words)
 
-  stops = film.stops_of(only(Screen(film, 0.0).filled("path", ink.cream)))
+  stops = film.stops_of(poster.marker())
   expect stops.size == words.ticks()
   for tick, (arrival, departure) in stops {
-    has_call = words.calls.any(call => call.tick == tick)
-    expect (arrival < departure) == (has_call or tick == 0 or tick == stops.size - 1)
+    call = words.calls.first_where(listed => listed.tick == tick)
+    has_card = call is not none or tick == 0
+    expect (arrival < departure) == (has_card or tick == stops.size - 1)
     var times: List<F64> = [arrival]
     if arrival < departure { times.push(departure - 1e-6) }
     for time in times {
+      // The last card comes up on the last tick, but waits for that tick's own card if it has one.
+      is_over = tick == stops.size - 1 and (time > arrival or not has_card)
       screen = Screen(film, time)
       screen.expect_figures(words, tick)
       screen.expect_doors(rows, words, tick)
+      screen.expect_ghost(words, call)
+      screen.expect_card(scene, call, is_over)
+      screen.expect_badge(words, tick)
+      for role in Role.all {
+        screen.expect_label(words, role, tick)
+        screen.expect_checks(scene, words, role, tick)
+        expect screen.wedges(role).size == if has_cones { 1 } else { 0 }
+        if has_cones { screen.expect_cone(rows, words, role, tick) }
+      }
     }
 
     if tick > 0 {
@@ -144,9 +171,133 @@ fn Screen.expect_doors(self, rows: [Text], words: Printout, tick: Int) {
 
 // Halfway to `tick`, each is halfway to their square.
 fn Screen.expect_mid_step(self, words: Printout, tick: Int) {
+  @expect_ghost(words, none)
   for role in Role.all {
     (from, to) = (words.pose(role, tick - 1).square, words.pose(role, tick).square)
     (x, y) = @locate(@body(role))
     expect (rounded(100.0 * x), rounded(100.0 * y)) == (50 * (from.x + to.x), 50 * (from.y + to.y))
+  }
+}
+
+// The late neighbor's ghost, and the glance from the watcher to the other, show only during a call.
+fn Screen.expect_ghost(self, words: Printout, during: Call?) {
+  parts = @filled("ellipse", ghost_white)
+  glances = @shapes.filter(
+    shape => shape.name == "path" and Role.all.any(role => shape.stroke == ink.coat(role))
+  )
+  call = during else {
+    expect parts.is_empty() and glances.is_empty()
+    return
+  }
+
+  expect parts.size == 2
+  for part in parts {
+    expect @pose_of(part) == words.pose_if_late(call.late, call)
+      and part.stroke == ink.coat(call.late)
+  }
+
+  glance = only(glances)
+  watcher: Role = if glance.stroke == ink.coat(:first) { :first } else { :second }
+  expect watcher == (words.watcher(call) else watcher)
+  ends = viewer.numbers_in(glance.path)
+    .chunks(2)
+    .map(end => @square_at(glance.placement.moved(end[0], end[1])))
+  expect ends == [watcher, watcher.other()].map(role => words.pose_if_late(role, call).square)
+}
+
+// The card that can be read is the one on the last backing.
+fn Screen.expect_card(self, scene: Scene, during: Call?, is_over: Bool) {
+  backing =
+    @shapes.find_last_where(shape => shape.fill == card_backing) else panic("there's a card")
+  lines = @shapes[backing + 1..]
+    .filter(shape => shape.placement == @shapes[backing].placement)
+    .map(shape => shape.text)
+  expect lines.size == 2 and lines.has("The End") == is_over
+  if is_over {
+    expect lines.has("And they never knew.") == (scene.meeting is none)
+  } else if during is some(call) {
+    expect lines == [call.headline[..], call.what_if[..]]
+  }
+}
+
+fn Screen.expect_call_list(self, words: Printout) {
+  texts = @texts()
+  expect texts.count(text => text.starts_with("Tick ")) == min(words.calls.size, 6)
+  for rank, call in words.calls.first_items(6) {
+    at = texts.find_where(text => text == "Tick {call.tick}. {call.headline}")
+      else panic("the call is listed")
+    expect texts[at - 1] == "{rank + 1}" and texts[at + 1] == call.what_if
+  }
+}
+
+// The marker is under a listed call's number on that call's tick.
+fn Screen.expect_badge(self, words: Printout, tick: Int) {
+  marker = @marker().placement
+  badges = @filled("text", ink.black).filter(shape => {
+    anchor = @middle_of(shape)
+    rounded(anchor.x - marker.x) == 0 and (anchor.y - marker.y).abs() < badge_radius
+  })
+
+  rank = words.calls.first_items(6).find_where(call => call.tick == tick)
+  expect badges.map(badge => badge.text).join(" ") == (rank.map(index => "{index + 1}") else "")
+}
+
+fn Screen.expect_label(self, words: Printout, role: Role, tick: Int) {
+  bubbles = @filled("rect", label_paper).filter(shape => shape.stroke == ink.coat(role))
+  expected: Text = match words.doing(role, tick) {
+    "walk" | "turn" | "all done" => {
+      expect bubbles.is_empty()
+      return
+    }
+    "start" => words.name(role)
+    "tie a shoelace" => "shoelace"
+    "meet at last" => "{words.name(role.other())}!"
+    else => words.doing(role, tick)
+  }
+
+  bubble = only(bubbles)
+  expect @shapes.first_where(shape => shape.element > bubble.element and shape.name == "text")?.text
+    == expected[..]
+
+  // It's just over or under its owner.
+  (x, y) = @locate(@middle_of(bubble))
+  owner = words.pose(role, tick).square
+  expect (x - F64(owner.x)).abs() * side < @film.number(bubble, "width") / 2.0
+  expect (rounded(y) - owner.y).abs() == 1
+}
+
+// An errand is checked off from its last tick on. A neighbor's errands need different names.
+fn Screen.expect_checks(self, scene: Scene, words: Printout, role: Role, tick: Int) {
+  to_come = words.tracks[Int(role)].doings[tick + 1..]
+  expect @filled("path", "none").count(shape => shape.stroke == ink.tint(role))
+    == scene.neighbor(role).errands.count(errand => not to_come.has(errand.what))
+}
+
+fn Screen.wedges(self, role: Role) -> List<Shape> {
+  @filled("path", ink.coat(role)).filter(shape => not shape.clip.is_empty())
+}
+
+// The wedge is a right angle at the eye. Its clip leaves out every floor that's hidden, and takes
+// in those that are straight down a clear row or column.
+fn Screen.expect_cone(self, rows: [Text], words: Printout, role: Role, tick: Int) {
+  (wedge, pose) = (only(@wedges(role)), words.pose(role, tick))
+  expect @pose_of(wedge) == pose
+  corners = viewer.numbers_in(wedge.path)
+  reach = corners[2]
+  expect corners == [0.0, 0.0, reach, -reach, reach]
+    and reach >= side * F64(rows.size).hypot(F64(rows[0].size))
+
+  // The other neighbor holds open any door that they're in.
+  other = words.pose(role.other(), tick).square
+  var opened = copy rows
+  opened[other.y] = "{rows[other.y][..other.x]}.{rows[other.y][other.x + 1..]}"
+  outline =
+    viewer.numbers_in(wedge.clip).chunks(2).map(point => (rounded(point[0]), rounded(point[1])))
+  for square in squares_with(opened, '.') {
+    is_lit = viewer.is_inside(outline, side * (F64(square.x) + 0.5), side * (F64(square.y) + 0.5))
+    if is_lit or square.x == pose.square.x or square.y == pose.square.y {
+      expect is_lit
+        == Facing.all.any(facing => sight_model.sees(opened, Pose { ..pose, facing }, square))
+    }
   }
 }

@@ -10,7 +10,7 @@ test "the cartoonist's words can't become markup" {
 
 fn expect_true_picture(played: Rehearsal, has_cones: Bool) {
   picture = svg(played.show, near_miss.find_all(played.show), has_cones)
-  continuity.expect_same_show(played.scene_text, played.words, picture)
+  continuity.expect_same_show(played.scene_text, played.words, picture, has_cones)
 }
 
 test "an example's picture shows what its script says" {

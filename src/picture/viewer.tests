@@ -228,3 +228,16 @@ pub fn Film.stops_of(self, shape: Shape) -> List<(F64, F64)> {
 
   stops
 }
+
+pub fn is_inside(outline: [(Int, Int)], x: F64, y: F64) -> Bool {
+  var crossings = 0
+  for i, (ax, ay) in outline {
+    (bx, by) = outline[(i + 1) % outline.size]
+    if (F64(ay) > y) != (F64(by) > y)
+        and x < F64(ax) + (y - F64(ay)) * F64(bx - ax) / F64(by - ay) {
+      crossings += 1
+    }
+  }
+
+  crossings % 2 == 1
+}
