@@ -1,5 +1,8 @@
 // These tests run the real main on a simulated machine.
 import server/scenarios { CommandResult, read_file, run_command, start_command }
+import ./picture/continuity
+import ./printout { Printout }
+import ./proofreader
 
 const errand = """
   plan
@@ -37,6 +40,29 @@ test "without --out, the picture is printed and the list goes to standard error"
     picture = read_file("a.svg") else panic("the picture was saved")
     expect picture.starts_with("<svg ") and picture.ends_with("</svg>\n")
     expect run_command("errand") == CommandResult { stdout: picture, stderr: list }
+  })
+}
+
+test "the saved picture and the printed words tell the same true story" with scenarios {
+  set_time_limit(120s)
+  visits = """
+    plan
+      A+..o.
+      ##...#
+      M..#+B
+    neighbor Tom & <Co> at A
+      borrow Bert's "sugar" at B for 2
+    neighbor Bert at B
+      post at M for 1 facing west
+    meet at M
+    """
+
+  with_tool(() => {
+    words = Printout.parse(run_command("- --script --cones -o a.svg", input: visits).stdout)
+    picture = read_file("a.svg") else panic("the picture was saved")
+    expect words.calls.size >= 2
+    proofreader.expect_true_words(visits, words)
+    continuity.expect_same_show(visits, words, picture, has_cones: true)
   })
 }
 

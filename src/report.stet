@@ -58,6 +58,8 @@ pub fn what_if(show: Show, miss: NearMiss) -> Text {
 }
 
 pub fn closest_calls(show: Show, misses: [NearMiss]) -> Text {
+  proved require every miss in misses { near_miss.is_true_of(show, miss) }
+
   ending = if show.scene.meeting is none {
     "They never meet."
   } else {

@@ -77,6 +77,8 @@ fn errand_lists(show: Show, reel: Reel, height: Int) -> Html {
 }
 
 pub fn svg(show: Show, misses: [NearMiss], has_cones: Bool) -> Text {
+  proved require every miss in misses { near_miss.is_true_of(show, miss) }
+
   plan = show.scene.plan
   reel = Reel.new(show.ticks(), misses.map(miss => miss.tick))
   stage_height =
