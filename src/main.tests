@@ -12,6 +12,18 @@ const errand = """
   neighbor Bert at B facing east
   """
 
+const visits = """
+  plan
+    A+..o.
+    ##...#
+    M..#+B
+  neighbor Tom & <Co> at A
+    borrow Bert's "sugar" at B for 2
+  neighbor Bert at B
+    post at M for 1 facing west
+  meet at M
+  """
+
 fn with_tool(commands: fn()) {
   scenarios.run(main, autostart: false, files: [("errand", errand)], commands)
 }
@@ -45,24 +57,23 @@ test "without --out, the picture is printed and the list goes to standard error"
 
 test "the saved picture and the printed words tell the same true story" with scenarios {
   set_time_limit(120s)
-  visits = """
-    plan
-      A+..o.
-      ##...#
-      M..#+B
-    neighbor Tom & <Co> at A
-      borrow Bert's "sugar" at B for 2
-    neighbor Bert at B
-      post at M for 1 facing west
-    meet at M
-    """
-
   with_tool(() => {
     words = Printout.parse(run_command("- --script --cones -o a.svg", input: visits).stdout)
     picture = read_file("a.svg") else panic("the picture was saved")
     expect words.calls.size >= 2
     proofreader.expect_true_words(visits, words)
     continuity.expect_same_show(visits, words, picture, has_cones: true)
+  })
+}
+
+test "--seed and --effort reach the search" with scenarios {
+  set_time_limit(120s)
+
+  // With this seed, leaving out either option gives another show.
+  show = director.direct(scene_file.parse(visits), 3, Budget.for_effort(2))
+  with_tool(() => {
+    expect run_command("- --script --seed 3 --effort 2 -o a.svg", input: visits).stdout
+      .ends_with(report.script(show))
   })
 }
 

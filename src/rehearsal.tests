@@ -14,7 +14,7 @@ pub data Rehearsal { scene_text: Text, show: Show, words: Printout }
 
 // It's none if the scene can't be played.
 fn of_scene(scene_text: Str, takes: Size) -> Rehearsal? {
-  budget = Budget { draft_nodes: 100_000, takes, upsets_per_take: 1, width: 60 }
+  budget = Budget { draft_nodes: 100_000, takes, upsets_per_take: 1, width: 200 }
   scene = scene_file.parse(scene_text)
   show = director.direct(scene, 1, budget) catch _ { return none }
   printed = "{report.closest_calls(show, near_miss.find_all(show))}\n{report.script(show)}"

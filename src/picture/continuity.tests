@@ -93,6 +93,7 @@ pub fn expect_same_show(scene_text: Str, words: Printout, svg: Str, has_cones: B
   poster.expect_figures(words, 0)
   poster.expect_ghost(words, none)
   poster.expect_call_list(words)
+  for role in Role.all { poster.expect_errand_list(scene, rows, role) }
 
   stops = film.stops_of(poster.marker())
   expect stops.size == words.ticks()
@@ -140,6 +141,14 @@ fn Screen.expect_building(self, rows: [Text]) {
   expect @filled("rect", plinth).map(shape => @square_at(@middle_of(shape)))
     == squares_with(rows, 'o')
 
+  // Between two walls, a shut door runs from one to the other.
+  for leaf in @filled("rect", door_wood) {
+    door = @square_at(@middle_of(leaf))
+    around = door.around().map(at => "{Char(rows.get(at.y)?.get(at.x) else ' ')}").join("")
+    if around == ".#.#" { expect leaf.placement.angle == 0.0 }
+    if around == "#.#." { expect leaf.placement.angle == 90.0 }
+  }
+
   marks = @shapes.filter(shape => shape.text.size == 1 and shape.placement == @stage)
   expect marks.size == rows.join("").bytes.count(symbol => symbol is not '#' | 'o' | '+' | '.')
   for mark in marks {
@@ -150,6 +159,11 @@ fn Screen.expect_building(self, rows: [Text]) {
 fn Screen.body(self, role: Role) -> Placement { only(@filled("ellipse", ink.coat(role))).placement }
 
 fn Screen.expect_figures(self, words: Printout, tick: Int) {
+  // No floor or wall is painted over a figure or a ghost.
+  backdrop =
+    @shapes.find_last_where(shape => shape.fill.starts_with("url(")) else panic("there's a floor")
+  expect not @shapes[..backdrop].any(shape => shape.name == "ellipse")
+
   noses = @filled("ellipse", nose)
   expect noses.size == 2 and noses.all(shape => @film.number(shape, "cx") > 0.0)
   for role in Role.all {
@@ -264,6 +278,18 @@ fn Screen.expect_label(self, words: Printout, role: Role, tick: Int) {
   owner = words.pose(role, tick).square
   expect (x - F64(owner.x)).abs() * side < @film.number(bubble, "width") / 2.0
   expect (rounded(y) - owner.y).abs() == 1
+}
+
+fn Screen.expect_errand_list(self, scene: Scene, rows: [Text], role: Role) {
+  neighbor = scene.neighbor(role)
+  var expected: List<Text> = [neighbor.name]
+  for errand in neighbor.errands {
+    expected.append([errand.what, "{Char(rows[errand.square.y][errand.square.x])}"])
+  }
+
+  corner = only(@filled("text", ink.tint(role))).placement
+  lines = @shapes.filter(shape => shape.name == "text" and shape.placement == corner)
+  expect lines.map(line => "{line.text}") == expected
 }
 
 // An errand is checked off from its last tick on. A neighbor's errands need different names.

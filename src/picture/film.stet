@@ -78,6 +78,7 @@ fn errand_lists(show: Show, reel: Reel, height: Int) -> Html {
 
 pub fn svg(show: Show, misses: [NearMiss], has_cones: Bool) -> Text {
   proved require every miss in misses { near_miss.is_true_of(show, miss) }
+  proved require every i in 1..misses.size { misses[i - 1].tick < misses[i].tick }
 
   plan = show.scene.plan
   reel = Reel.new(show.ticks(), misses.map(miss => miss.tick))

@@ -15,10 +15,10 @@ fn expect_true_picture(played: Rehearsal, has_cones: Bool) {
 
 test "an example's picture shows what its script says" {
   set_time_limit(120s)
-  expect_true_picture(
-    rehearsal.of_example(each(rehearsal.wash_day, rehearsal.corridor)),
-    has_cones: true,
-  )
+  wash_day = rehearsal.of_example(rehearsal.wash_day)
+  expect wash_day.words.calls.size > 6  // That's more than the picture lists.
+  expect_true_picture(wash_day, has_cones: true)
+  expect_true_picture(rehearsal.of_example(rehearsal.corridor), has_cones: true)
 }
 
 test "a random scene's picture shows what its script says" (seed: Int, has_cones: Bool) {
