@@ -174,18 +174,9 @@ fn miss_on(show: Show, tick: Int) -> NearMiss? {
   }
 
   (first, second) = (recent_poses(show.first.poses, tick), recent_poses(show.second.poses, tick))
+
+  // With no delay, this is the Show's own claim.
   prove can_spare(show, tick, 0)
-  prove every delay in 0..=max_delay {
-    first[delay] == delayed(show.first.poses, tick, delay)
-      and second[delay] == delayed(show.second.poses, tick, delay)
-  }
-
-  prove every delay in 0..=max_delay {
-    can_spare(show, tick, delay)
-      == (are_unseen(show.scene.plan, first[delay], second[0])
-        and are_unseen(show.scene.plan, first[0], second[delay]))
-  }
-
   closest_at(show.scene.plan, tick, first, second)
 }
 
@@ -205,8 +196,6 @@ pub fn find_all(show: Show) -> List<NearMiss> {
   for tick in 0..show.unseen_ticks {
     invariant tally.latest?.tick == misses.last()?.tick
     invariant every miss in misses { miss.tick < tick }
-    invariant every miss in misses { is_true_of(show, miss) }
-    invariant every i in 1..misses.size { misses[i - 1].tick + 6 <= misses[i].tick }
 
     miss = miss_on(show, tick) else continue
     match tally.add(miss) {

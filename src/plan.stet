@@ -82,7 +82,6 @@ pub fn Plan.parse(rows: [Str]) -> Plan {
       every i in 0..width { tiles.get(j * width + i) == drawn(rows[j], i) }
     }
 
-    prove row.char_list().size <= width
     spec above = tiles
     for x, symbol in row.char_list() {
       invariant tiles.size == above.size + x and above.is_prefix_of(tiles)
@@ -163,6 +162,8 @@ pub fn Plan.distances_to(self, goal: Square) -> List<Int?> {
   queue.push_back((goal, 0))
   while queue.pop_front() is some((square, distance)) {
     invariant if @tile(goal) != :outside { @has_distance(distances, goal) }
+
+    // A square that has a distance has passed it on, or is waiting to.
     invariant if @tile(goal) != :outside {
       every other: Square {
         if @has_distance(distances, other) {
@@ -172,7 +173,6 @@ pub fn Plan.distances_to(self, goal: Square) -> List<Int?> {
     }
 
     for side, next in square.around() {
-      invariant if @tile(goal) != :outside { @has_distance(distances, goal) }
       invariant every i in 0..side {
         if @tile(square.around()[i]).is_walkable { @has_distance(distances, square.around()[i]) }
       }

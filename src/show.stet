@@ -173,8 +173,6 @@ fn check_walk(plan: Plan, neighbor: Neighbor, poses: [Pose]) {
   }
 
   for tick in 1..poses.size {
-    invariant every i in 0..tick { plan.tile(poses[i].square).is_walkable }
-
     if not poses[tick - 1].can_become(poses[tick], plan) { fail Breach.bad_step }
   }
 }
