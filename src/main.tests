@@ -124,6 +124,14 @@ test "a scene that can't be played exits with 1" with scenarios {
   })
 }
 
+test "an impossible scene says how far each neighbor got" with scenarios {
+  blocked = errand.replace("AM#B", "A+BM").replace("  post", "  rest at A\n  post")
+  with_tool(() => {
+    expect run_command("-", input: blocked).stderr
+      .ends_with("At best, Ada finished 1 of 2 errands and Bert finished 0 of 0 errands\n")
+  })
+}
+
 test "a reader that goes away ends the tool with 141" with scenarios {
   with_tool(() => {
     process = start_command("errand")
