@@ -4,6 +4,7 @@
 - The spec doesn't say what "seeing" is. Here a neighbor sees 45 degrees to each side of the nose, as far as the first wall, pillar or shut door. A glimpse of a shoulder counts.
 - It doesn't say how small a "small delay" is. Here it's 1 to 3 ticks, by which one neighbor runs late while the other keeps time.
 - It doesn't say whether a wait may be there only for the sake of a near miss. Here it may, and it's disguised like any other.
+- It doesn't say how literal a title card has to be. "Only a pillar" and "Only a corner" name the first thing in the line of sight, though a wall may stand behind it, or the watcher may also be facing away.
 
 ## Rules that must always hold
 1. Neither neighbor sees the other on any tick before the final meeting, or at all if there's no meeting.
@@ -17,6 +18,8 @@
 ## Other rules
 - The rules are about ticks. The film glides between them, and a cone may brush the other neighbor on the way.
 - A pillar or a shut door blocks its whole square. A line of sight may graze one corner, but not squeeze between two.
+- A late neighbor waits at the start, and then plays the same part. A near miss is about its own tick, so the same delay might give them away sooner too.
+- A meeting is never the first tick, so two who start face to face are refused.
 - An errand begins no sooner than the tick after arriving at its place, and can't be interrupted.
 - A neighbor who has finished stays in the building, and still mustn't see or be seen.
 - Standing still is shown as tying a shoelace, unless it's an errand, a turn of one or two ticks, or the rest at the end of a show with no meeting. Someone tying a shoelace can still see.

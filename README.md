@@ -59,17 +59,27 @@ late. The film freezes on each, and shows a ghost where the late one would have 
 **Checked on every run.** The search only proposes a choreography, and a check has to accept it
 before anything is written. It's proved that whatever passes that check keeps these rules:
 - Neither neighbor sees the other before the meeting, or at all if there's none.
-- Both begin where the scene says, and spend each errand's full time at its place, in order, before any meeting.
-- Each moves at most one square in a tick, and only over floors and doors. They never share a square or pass through each other.
-- A meeting is the last tick. One of them is on its place, and each sees the other.
+- Both begin where the scene says, and facing as it says.
+- Both spend each errand's full time at its place, facing as it says, in order, before any meeting. An errand begins no sooner than the tick after arriving.
+- Each moves at most one square in a tick, never backward, and only over floors and doors. A head turns at most 90 degrees in a tick.
+- They never share a square or pass through each other.
+- A meeting is the last tick. One of them is on its place and the other is on the next square, and each faces and sees the other.
 
-**Proved.** Each near miss that's found is a sighting, by the neighbor that it names, with the delay
-that it states. Ranking them neither adds nor loses any.
+**Proved.**
+- Each near miss that's handed to the list or the picture comes before any meeting. With its delay it's a sighting, by its watcher and from its distance, and no shorter delay of either neighbor would be one on that tick. Putting it into words and drawing it are only tested.
+- The near misses that are found are at least 6 ticks apart, and some are found if the show has any. Which of a cluster is kept is only tested.
+- Ranking them orders them by delay and then by distance, and neither adds nor loses any.
+- With nothing but floor in the rectangle between them, a neighbor sees the other exactly when they're within 45 degrees of the nose, however far away. What a wall, a pillar or a door hides is only tested, and the other proofs take it as given.
+- A plan's tiles and places are on the squares where its rows have them. Finding those rows in the file, and reading the rest of the scene, are only tested.
+- A neighbor is found to have no way to get somewhere only if no choreography of the scene could pass the check. The other reasons for calling a scene impossible are only tested.
+
+The proofs say nothing of a run that crashes or never ends.
 
 **Only tested.**
-- Those proofs take the geometry of sight and the plan's tiles as given. Sight is compared with a separate slow model.
-- A scene is called impossible only if it is. That's compared with trying everything on tiny plans.
-- Near misses are found at all, and each one's delay is the least that would do for that neighbor on that tick.
-- The scene is read correctly, and the SVG and the words match the choreography.
+- The search finds a choreography that passes the check, and calls a scene impossible only if it is. That's compared with trying everything on tiny plans.
+- Sight past walls, pillars and doors is compared with a separate slow model, in src/sight_model.tests.
+- The words are true. For the examples and for random scenes, src/proofreader.tests holds the printed script to the scene, and replays each listed call from it with the delay that's printed.
+- The picture shows the same choreography. For such scenes, src/picture/continuity.tests plays the whole SVG, and compares the building, figures, doors, ghosts, labels, cards and cones with the printout on every tick. It uses a small player of its own, and not a browser.
+- Random scenes are read as they were meant.
 
 The search is a heuristic, so there may be a funnier show than the one that it finds.
