@@ -38,6 +38,13 @@ test "a shoulder that sticks out past a pillar is seen" {
   expect not a_sees_b(["A.o...", "...o.B"], :east)
 }
 
+test "someone who shows through the gap between two pillars is seen" {
+  expect a_sees_b(
+    ["A.....", "......", "......", "......", "......", "...o.o", ".....B"],
+    :southeast,
+  )
+}
+
 type Coordinate = Int where 0 <= it < 7
 
 table Obstacle | symbol: Str {
