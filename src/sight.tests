@@ -85,3 +85,30 @@ test "sight agrees with the model down a long gallery" {
 
   expect_same_view(rows, Square { x: 0, y: each(0..3) }, :east)
 }
+
+// A gap that's narrower than a body is too rare for random plans to find.
+test "sight agrees with the model past any two pillars, in every direction" {
+  set_time_limit(120s)
+  (width, height) = (each(1..=8), each(2..=8))
+  (east, south) = (width - 1, height - 1)
+  for one in 0..width * height {
+    for other in 0..=one {
+      rows = List.filled_by(height, y => {
+        List.filled_by(width, x => if [one, other].has(y * width + x) { "o" } else { "." }).join("")
+      })
+
+      plan = Plan.parse(rows.map(row => row[..]))
+      for (x, y, facing) in [
+        (0, 0, Facing.southeast),
+        (east, 0, Facing.southwest),
+        (0, south, Facing.northeast),
+        (east, south, Facing.northwest),
+      ] {
+        (watcher, target) =
+          (Pose { square: Square { x, y }, facing }, Square { x: east - x, y: south - y })
+        if rows[y][x] == 'o' or rows[target.y][target.x] == 'o' { continue }
+        expect sees(plan, watcher, target) == sight_model.sees(rows, watcher, target)
+      }
+    }
+  }
+}
