@@ -1,7 +1,7 @@
 # Notes
 
 ## Open questions
-- The spec doesn't say what "seeing" is. Here a neighbor sees 45 degrees to each side of the nose, as far as the first wall, pillar or shut door. A glimpse of a shoulder counts.
+- The spec doesn't say what "seeing" is. Here a neighbor sees 45 degrees to each side of the nose, as far as the first wall, pillar or shut door. A body fills the middle half of its square each way, and a glimpse of any of it counts.
 - It doesn't say how small a "small delay" is. Here it's 1 to 3 ticks, by which one neighbor runs late while the other keeps time.
 - It doesn't say whether a wait may be there only for the sake of a near miss. Here it may, and it's disguised like any other.
 - It doesn't say how literal a title card has to be. "Only a pillar" and "Only a corner" name the first thing in the line of sight, though a wall may stand behind it, or the watcher may also be facing away.
@@ -17,7 +17,7 @@
 
 ## Other rules
 - The rules are about ticks. The film glides between them, and a cone may brush the other neighbor on the way.
-- A pillar or a shut door blocks its whole square. A line of sight may graze one corner, but not squeeze between two.
+- A pillar or a shut door blocks its whole square. A line of sight may graze a corner, but not squeeze between two that touch.
 - A late neighbor waits at the start, and then plays the same part. A near miss is about its own tick, so the same delay might give them away sooner too.
 - A meeting is never the first tick, so two who start face to face are refused.
 - An errand begins no sooner than the tick after arriving at its place, and can't be interrupted.

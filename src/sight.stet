@@ -5,9 +5,6 @@
 import ./plan { Plan, Square, Tile }
 import ./pose { Facing, Pose }
 
-// The points of a body that can be glimpsed, in quarters of a square from its middle.
-const body_points = [(0, 0), (-1, -1), (1, -1), (1, 1), (-1, 1)]
-
 // The quarter of the compass that each facing covers, with both of its edges.
 spec fn is_in_quarter(facing: Facing, east: Int, south: Int) -> Bool {
   match facing {
@@ -53,32 +50,60 @@ fn obstacle_on(plan: Plan, square: Square, target: Square) -> Tile? {
   if square == target or tile == :floor { none } else { tile }
 }
 
-// A line that has reached its last column, and not its last row, leaves the row first.
-proof fn never_overshoots(columns: Int, run: Int, rows: Int, rise: Int) {
-  require 0 <= run < 2 + 4 * columns and 0 < 2 + 4 * rows < rise
-  claim (2 + 4 * rows) * run < (2 + 4 * columns) * rise
+// The direction of a line from the middle of the eye's square, on any scale.
+data Aim { run: Int, rise: Int }
+
+// Whether the line leads to a body on `target`. A body fills the middle half of its square.
+fn Aim.leads_to_body(self, eye: Square, target: Square) -> Bool {
+  (dx, dy) = (target.x - eye.x, target.y - eye.y)
+  (dx == 0 or dx.sign() == @run.sign())
+    and (dy == 0 or dy.sign() == @rise.sign())
+    and 4 * (dx.abs() * @rise.abs() - dy.abs() * @run.abs()).abs() <= @run.abs() + @rise.abs()
 }
 
-// Follows the line from the middle of `eye` to one of the body points on `target`.
-fn first_obstacle(plan: Plan, eye: Square, target: Square, point: (Int, Int)) -> Tile? {
-  proved require point.0.abs() <= 1 and point.1.abs() <= 1
+// What stops a line. It's two squares that touch at a corner, or else one square twice.
+data Screen { tile: Tile, squares: [Square; 2] }
+
+// Turns an `aim` that this screen stops until it just grazes it. `way` is 1 for clockwise, or -1.
+fn Screen.edge(self, eye: Square, aim: Aim, way: Int) -> Aim {
+  var edge = aim
+  for square in @squares {
+    for (x, y) in [(-1, -1), (1, -1), (1, 1), (-1, 1)] {
+      corner = Aim { run: 2 * (square.x - eye.x) + x, rise: 2 * (square.y - eye.y) + y }
+      if way * (edge.run * corner.rise - edge.rise * corner.run) > 0 { edge = corner }
+    }
+  }
+
+  edge
+}
+
+// A line to a body that has reached its last column, and not its last row, leaves the row first.
+proof fn never_overshoots(columns: Int, run: Int, rows: Int, last_row: Int, rise: Int) {
+  require 0 <= rows < last_row and columns >= 0 and run >= 0 and rise > 0
+  require 4 * (last_row * run - columns * rise) <= run + rise
+  claim (1 + 2 * rows) * run < (1 + 2 * columns) * rise
+}
+
+// Follows a line from `eye` until it's stopped or it reaches `target`.
+fn first_screen(plan: Plan, eye: Square, target: Square, aim: Aim) -> Screen? {
+  require aim.leads_to_body(eye, target)
   claim if is_open_floor(plan, eye, target) { result is none }
 
-  (run, rise) = (4 * (target.x - eye.x) + point.0, 4 * (target.y - eye.y) + point.1)
+  Aim { run, rise } = aim
   var square = eye
   while square != target {
     invariant is_between(square, eye, target)
 
     // How far along the line it leaves this column and this row, on a scale that they share.
-    column_end = (2 + 4 * (square.x - eye.x).abs()) * rise.abs()
-    row_end = (2 + 4 * (square.y - eye.y).abs()) * run.abs()
+    column_end = (1 + 2 * (square.x - eye.x).abs()) * rise.abs()
+    row_end = (1 + 2 * (square.y - eye.y).abs()) * run.abs()
     spec (columns, rows) = ((square.x - eye.x).abs(), (square.y - eye.y).abs())
     prove if square.x == target.x { row_end < column_end } by {
-      never_overshoots(columns, run.abs(), rows, rise.abs())
+      never_overshoots(columns, run.abs(), rows, (target.y - eye.y).abs(), rise.abs())
     }
 
     prove if square.y == target.y { column_end < row_end } by {
-      never_overshoots(rows, rise.abs(), columns, run.abs())
+      never_overshoots(rows, rise.abs(), columns, (target.x - eye.x).abs(), run.abs())
     }
 
     (across, down) = (square.moved(run.sign(), 0), square.moved(0, rise.sign()))
@@ -87,13 +112,18 @@ fn first_obstacle(plan: Plan, eye: Square, target: Square, point: (Int, Int)) ->
     } else if row_end < column_end {
       square = down
     } else {
-      // A line may graze one corner, but can't squeeze between two that touch.
-      beside = obstacle_on(plan, across, target)
-      if beside is not none and obstacle_on(plan, down, target) is not none { return beside }
+      // A line may graze a corner, but can't squeeze between two that touch.
+      if obstacle_on(plan, across, target) is some(tile)
+          and obstacle_on(plan, down, target) is not none {
+        return Screen { tile, squares: [across, down] }
+      }
+
       square = square.moved(run.sign(), rise.sign())
     }
 
-    if obstacle_on(plan, square, target) is some(tile) { return tile }
+    if obstacle_on(plan, square, target) is some(tile) {
+      return Screen { tile, squares: [square, square] }
+    }
   }
 
   none
@@ -104,12 +134,19 @@ fn first_obstacle(plan: Plan, eye: Square, target: Square, point: (Int, Int)) ->
 pub fn screen_between(plan: Plan, eye: Square, target: Square) -> Tile? {
   claim if is_open_floor(plan, eye, target) { result is none }
 
-  screen = try first_obstacle(plan, eye, target, body_points[0])
-  for point in body_points[1..] {
-    if first_obstacle(plan, eye, target, point) is none { return none }
+  middle = Aim { run: target.x - eye.x, rise: target.y - eye.y }
+  screen = try first_screen(plan, eye, target, middle)
+
+  // Looks past each screen in turn, to each side, until a line gets through or misses the body.
+  for way in [1, -1] {
+    var aim = screen.edge(eye, middle, way)
+    while aim.leads_to_body(eye, target) {
+      next = try first_screen(plan, eye, target, aim)
+      aim = next.edge(eye, aim, way)
+    }
   }
 
-  screen
+  screen.tile
 }
 
 pub fn sees(plan: Plan, watcher: Pose, target: Square) -> Bool {

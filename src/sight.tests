@@ -33,7 +33,7 @@ expect not a_sees_b(["A#", "#B"], :southeast)
 test "a shoulder that sticks out past a pillar is seen" {
   plan = Plan.parse(["A.o..", "....B"])
   (eye, target) = (plan.marks['A'], plan.marks['B'])
-  expect first_obstacle(plan, eye, target, (0, 0)) == :pillar
+  expect first_screen(plan, eye, target, Aim { run: 4, rise: 1 })?.tile == :pillar
   expect screen_between(plan, eye, target) is none
   expect not a_sees_b(["A.o...", "...o.B"], :east)
 }
