@@ -1,3 +1,4 @@
+import random
 import ./sight_model
 
 // Whether someone on A, looking that way, sees someone on B.
@@ -111,4 +112,20 @@ test "sight agrees with the model past any two pillars, in every direction" {
       }
     }
   }
+}
+
+test "sight agrees with the model across halls of scattered obstacles" {
+  set_time_limit(120s)
+  var rng = random.new(each(0..200))
+  rows = List.filled_by(16, y => {
+    List
+      .filled_by(20, x => if x + y > 2 and rng.chance(0.1) {
+        Obstacle.all[rng.below(4)].symbol
+      } else {
+        "."
+      })
+      .join("")
+  })
+
+  expect_same_view(rows, Square { x: 0, y: 0 }, :southeast)
 }
