@@ -26,6 +26,10 @@ expect_text out 'meet at last'
 expect_exit 0 "$PROGRAM" "$examples/corridor.farce" --script -o show.svg
 expect_text out 'borrow some sugar'
 
+cp "$examples/corridor.farce" scene
+expect_exit 2 "$PROGRAM" - -o scene < scene
+cmp scene "$examples/corridor.farce"
+
 expect_exit 2 "$PROGRAM" missing
 expect_text err 'no such file or folder'
 
