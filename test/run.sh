@@ -26,9 +26,21 @@ expect_text out 'meet at last'
 expect_exit 0 "$PROGRAM" "$examples/corridor.farce" --script -o show.svg
 expect_text out 'borrow some sugar'
 
+# However the scene and the picture are named, only a different file is replaced.
 cp "$examples/corridor.farce" scene
-expect_exit 2 "$PROGRAM" - -o scene < scene
-cmp scene "$examples/corridor.farce"
+ln -s scene soft
+ln scene hard
+for input in scene ./scene soft hard /dev/stdin -; do
+  for output in scene ./scene soft hard; do
+    expect_exit 2 "$PROGRAM" "$input" -o "$output" < scene
+    expect_text err 'would overwrite the scene'
+    cmp scene "$examples/corridor.farce"
+  done
+
+  cp scene twin
+  expect_exit 0 "$PROGRAM" "$input" -o twin < scene
+  expect_text twin '</svg>'
+done
 
 expect_exit 2 "$PROGRAM" missing
 expect_text err 'no such file or folder'
