@@ -72,15 +72,24 @@ fn choreograph(scene: Scene, options: Options) -> Show {
   }
 }
 
-fn refuse_to_overwrite(scene: Path?, out: Path?) {
-  if scene is some(input) and out is some(output) {
-    is_same = io.is_same_file(input, output) catch e {
-      fail Failure { exit_code: bad_input, message: "{e}" }
-    }
+// The file that the scene is in, even if it comes by standard input. Ask before reading it.
+fn scene_stat(scene: Path?) -> io.Stat? {
+  if scene is some(path) { return io.stat(path) }
+  if Stdin.stat_file() is :ok(stat) { stat } else { none }
+}
 
-    if is_same {
-      fail Failure { exit_code: bad_input, message: "--out would overwrite the scene" }
-    }
+fn is_scene_file(scene: Path?, out: Path) -> Bool {
+  scene_stat(scene) is some(input) and io.stat(out) is some(output) and input.is_same_file(output)
+}
+
+fn refuse_to_overwrite(scene: Path?, out: Path?) {
+  output = out else return
+  is_same = is_scene_file(scene, output) catch e {
+    fail Failure { exit_code: bad_input, message: "{e}" }
+  }
+
+  if is_same {
+    fail Failure { exit_code: bad_input, message: "--out would overwrite the scene" }
   }
 }
 
@@ -90,8 +99,8 @@ fn deliver(out: Path?, svg: Str, words: Str) {
 }
 
 fn run(options: Options) {
-  scene = read_scene(options.scene.path())
   refuse_to_overwrite(options.scene.path(), options.out?.path())
+  scene = read_scene(options.scene.path())
   show = choreograph(scene, options)
   misses = near_miss.find_all(show)
   var words = report.closest_calls(show, misses)
