@@ -42,6 +42,11 @@ for input in scene ./scene soft hard /dev/stdin -; do
   expect_text twin '</svg>'
 done
 
+# Losing the picture or the list is an error, wherever it was going.
+for redirection in '> /dev/full' '-o /dev/full' '-o show.svg > /dev/full' '2> /dev/full'; do
+  expect_exit 3 sh -c "\"\$PROGRAM\" scene $redirection"
+done
+
 expect_exit 2 "$PROGRAM" missing
 expect_text err 'no such file or folder'
 
