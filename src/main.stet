@@ -95,7 +95,11 @@ fn refuse_to_overwrite(scene: Path?, out: Path?) {
 
 fn deliver(out: Path?, svg: Str, words: Str) {
   io.save_or_print(out, add => add(svg))
-  if out is none { io.print_error(words.trim_end()) } else { io.with_stdout(add => add(words)) }
+  if out is not none {
+    io.with_stdout(add => add(words))
+  } else if Stderr.write(words) is :failed(reason) {
+    fail io.Error { path: "standard error", reason }
+  }
 }
 
 fn run(options: Options) {
