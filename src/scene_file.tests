@@ -68,6 +68,11 @@ test "says what's wrong, and on which line" {
   expect error_with("Wash", "\u{1B}Wash") == "2: this line has a control character"
 }
 
+test "rows that only line up at some width of tab are refused" {
+  text = "plan\n\t#####\n    A.#.B\n\t#####\nneighbor Ada at A\nneighbor Bert at B"
+  expect parse(text) fails SceneError { line_number: 3, .. }
+}
+
 expect parse("") fails SceneError { message: "the scene has no plan", .. }
 expect parse("plan\n\n") fails SceneError { line_number: 1, .. }
 
