@@ -73,6 +73,31 @@ test "rows that only line up at some width of tab are refused" {
   expect parse(text) fails SceneError { line_number: 3, .. }
 }
 
+// The column in which an editor shows whatever follows `indent`.
+fn column_after(indent: Str, tab_width: Int) -> Int {
+  var column = 0
+  for blank in indent.bytes {
+    column += if blank == '\t' { tab_width - column % tab_width } else { 1 }
+  }
+
+  column
+}
+
+fn any_indent() -> Text { each(" ", "\t") + each("", " ", "\t") + each("", " ", "\t") }
+
+test "a plan is read as every editor shows it, or else refused" {
+  (upper, lower) = (any_indent(), any_indent())
+  scene = parse("plan\n{upper}A\n{lower}B\nneighbor Ada at A\nneighbor Bert at B") catch _ {
+    expect upper != lower and (upper + lower).has('\t')
+    return
+  }
+
+  for tab_width in [2, 4, 8] {
+    expect scene.second.start.x - scene.first.start.x
+      == column_after(lower, tab_width) - column_after(upper, tab_width)
+  }
+}
+
 expect parse("") fails SceneError { message: "the scene has no plan", .. }
 expect parse("plan\n\n") fails SceneError { line_number: 1, .. }
 
