@@ -27,4 +27,5 @@
 - The list is ordered by delay, and then by distance. The picture lists the first 6, and the printed list has them all.
 - For the sake of near misses, a show may run a quarter longer than the first way that's found, plus 12 ticks.
 - If the search for a first way outgrows its `--effort`, the command says that it gave up, and not that the scene is impossible.
-- `--out` refuses to replace the scene's own file.
+- A plan whose rows are indented with different mixes of tabs and spaces is refused.
+- `--out` refuses to replace the scene's own file, even if that's given as standard input.

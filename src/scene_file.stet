@@ -57,6 +57,11 @@ fn read_plan(section: Section) -> Plan {
   margin = filled.map(line => line.indent()).min()
     else fail section.heading.error("the plan is empty. Indent its rows")
 
+  // How wide a tab looks is up to the editor, so rows only line up if their margins are the same.
+  if filled.first_where(line => line.text[..margin] != filled[0].text[..margin]) is some(line) {
+    fail line.error("indent each row of the plan with the same tabs or spaces as its first")
+  }
+
   lines = section.body.filter(line => {
     filled[0].number <= line.number <= filled[filled.size - 1].number
   })
