@@ -22,6 +22,20 @@ test "being late for a square that the other steps onto is a bump" {
     == ["Had Ada been 1 tick late, they would have bumped into each other."]
 }
 
+test "a door that nobody has opened isn't said to be shut just in time" {
+  ada = part_of("0,1,north 0,0,north")
+  show = Show.new(scene_of([".++.", "A..B"]), ada, part_of("3,1,south 3,1,west"))
+  expect near_miss.find_all(show).map(miss => headline(show, miss))
+    == ["A shut door stands between them."]
+}
+
+test "nor is one that the other neighbor is holding open" {
+  ada = part_of("0,2,east 1,2,east 2,2,northeast 2,1,north 2,0,north")
+  bert = part_of("0,1,west 0,1,west 0,2,west 0,2,west 1,2,south")
+  show = Show.new(scene_of(["##.", "B#.", "A+."]), ada, bert)
+  expect near_miss.find_all(show).map(miss => headline(show, miss)) == ["Only a corner hides Ada."]
+}
+
 // `late` has the last of the `opening` poses on tick 1, and is safe from then on. The other comes
 // through a door `delay` ticks later, facing `way`.
 fn call_for(late: Role, delay: Int, opening: Str, safe: Str, way: Str) -> List<Text> {
