@@ -1,5 +1,5 @@
 // Finds the ticks that would have been sightings if one neighbor were running a little late.
-import ./plan { Plan }
+import ./plan { Plan, Square }
 import ./pose { Pose }
 import ./scene { Role }
 import ./show { Show }
@@ -54,8 +54,18 @@ spec fn can_spare(show: Show, tick: Int, delay: Int) -> Bool {
     and are_unseen(show.scene.plan, first[tick], delayed(second, tick, delay))
 }
 
-// It comes before any meeting, it's the sighting that it says with its delay, and no shorter delay
-// of either neighbor would be a sighting on its tick.
+// `square` is a doorway with neither of them in it.
+spec fn is_shut(plan: Plan, square: Square, first: Pose, second: Pose) -> Bool {
+  plan.tile(square) == :door and first.square != square and second.square != square
+}
+
+// If the gag is that a door shuts, one has: the late neighbor would still have been in it.
+spec fn has_its_door(plan: Plan, gag: Gag, ghost: Pose, first: Pose, second: Pose) -> Bool {
+  gag is not :door | :two_doors or is_shut(plan, ghost.square, first, second)
+}
+
+// It comes before any meeting, it's the sighting that it says with its delay, no shorter delay of
+// either neighbor would be a sighting on its tick, and any door that it says has shut has.
 pub spec fn is_true_of(show: Show, miss: NearMiss) -> Bool {
   0 <= miss.tick < show.unseen_ticks
     and describes_sighting(
@@ -63,6 +73,13 @@ pub spec fn is_true_of(show: Show, miss: NearMiss) -> Bool {
       miss,
       delayed(show.first.poses, miss.tick, if miss.late == :first { miss.delay } else { 0 }),
       delayed(show.second.poses, miss.tick, if miss.late == :second { miss.delay } else { 0 }),
+    )
+    and has_its_door(
+      show.scene.plan,
+      miss.gag,
+      delayed(show.part(miss.late).poses, miss.tick, miss.delay),
+      show.first.poses[miss.tick],
+      show.second.poses[miss.tick],
     )
     and every delay in 0..miss.delay { can_spare(show, miss.tick, delay) }
 }
@@ -116,6 +133,13 @@ pub fn closest_at(plan: Plan, tick: Int, first: Recent, second: Recent) -> NearM
     one = first[if miss.late == :first { miss.delay } else { 0 }]
     other = second[if miss.late == :second { miss.delay } else { 0 }]
     describes_sighting(plan, miss, one, other)
+      and has_its_door(
+        plan,
+        miss.gag,
+        if miss.late == :first { one } else { other },
+        first[0],
+        second[0],
+      )
   }
 
   claim every delay in 1..=max_delay {

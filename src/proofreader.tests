@@ -138,12 +138,13 @@ fn is_true_headline(rows: [Text], words: Printout, call: Call, watcher: Role) ->
 
   left = words.pose_if_late(call.late, call).square
   entered = words.pose(call.late.other(), call.tick).square
-  has_closed = rows[left.y][left.x] == '+' and words.pose(call.late, call.tick).square != left
+  has_closed = rows[left.y][left.x] == '+' and not [eye, target].has(left)
   has_opened = rows[entered.y][entered.x] == '+'
     and words.pose(call.late.other(), call.tick - 1).square != entered
   match call.headline {
-    "One door closes just as another opens." => has_closed and has_opened and left != entered
-    "A door is shut just in time." => has_closed or screens.has('+')
+    "One door closes just as another opens." => has_closed and has_opened
+    "A door is shut just in time." => has_closed
+    "A shut door stands between them." => screens.has('+')
     "Only a pillar stands between them." => screens.has('o')
     else =>
       call.headline == "Only a corner hides {words.name(watcher.other())}." and screens.has('#')
