@@ -12,11 +12,13 @@ pub const spacing = 6
 
 pub type Delay = Int where 1 <= it <= max_delay
 
-// What saved them, and how much an audience likes that.
+// What saved them, and how much an audience likes that. A `door` shuts in the nick of time, and a
+// `shut_door` is merely in the way.
 pub table Gag | appeal: Int {
   two_doors   | 420
   pillar      | 260
   door        | 220
+  shut_door   | 200
   corner      | 200
   turned_head | 160
 }
@@ -98,11 +100,18 @@ fn gag_of(plan: Plan, late: Recent, delay: Delay, on_time: Recent, is_late_watch
   (watcher, target) = if is_late_watching { (late[0], on_time[0]) } else { (on_time[0], late[0]) }
   screen = sight.screen_between(plan, watcher.square, target.square) else return :turned_head
 
-  has_closed = plan.tile(late[delay].square) == :door and late[0].square != late[delay].square
+  left = late[delay].square
+  has_closed = plan.tile(left) == :door and late[0].square != left and on_time[0].square != left
   has_opened = plan.tile(on_time[0].square) == :door and on_time[0].square != on_time[1].square
-  if has_closed and has_opened and late[delay].square != on_time[0].square { return :two_doors }
-  if has_closed or screen == :door { return :door }
-  if screen == :pillar { :pillar } else { :corner }
+  if has_closed {
+    return if has_opened { :two_doors } else { :door }
+  }
+
+  match screen {
+    :door => :shut_door
+    :pillar => :pillar
+    else => :corner
+  }
 }
 
 fn miss_if_late(
@@ -162,11 +171,11 @@ fn NearMiss.worth(self) -> Int { @gag.appeal * 12 / (@delay * @delay * (10 + @di
 data Counted { tick: Int, gag: Gag, worth: Int, credit: Int }
 
 // The running score for a show's near misses. A gag earns less each time that it's repeated.
-pub type Tally { pub readonly total: Int, uses: [Int; 5], latest: Counted? }
+pub type Tally { pub readonly total: Int, uses: [Int; 6], latest: Counted? }
 
 pub type Outcome = added | replaced_latest | dropped
 
-pub fn Tally.new() -> Tally { Tally { total: 0, uses: [0; 5], latest: none } }
+pub fn Tally.new() -> Tally { Tally { total: 0, uses: [0; 6], latest: none } }
 
 // Near misses have to come in order of their ticks.
 pub fn Tally.add(edit self, miss: NearMiss) -> Outcome {

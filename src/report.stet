@@ -39,6 +39,7 @@ pub fn headline(show: Show, miss: NearMiss) -> Text {
     :two_doors => "One door closes just as another opens."
     :pillar => "Only a pillar stands between them."
     :door => "A door is shut just in time."
+    :shut_door => "A shut door stands between them."
     :corner => "Only a corner hides {show.scene.neighbor(miss.watcher.other()).name}."
     :turned_head => "{show.scene.neighbor(miss.watcher).name} is looking the other way."
   }

@@ -30,9 +30,9 @@ test "a door that nobody has opened isn't said to be shut just in time" {
 }
 
 test "nor is one that the other neighbor is holding open" {
-  ada = part_of("0,2,east 1,2,east 2,2,northeast 2,1,north 2,0,north")
-  bert = part_of("0,1,west 0,1,west 0,2,west 0,2,west 1,2,south")
-  show = Show.new(scene_of(["##.", "B#.", "A+."]), ada, bert)
+  ada = part_of("2,2,north 1,2,north 2,2,north 2,1,north 2,0,north")
+  bert = part_of("0,2,south ".repeat(4) + "1,2,south")
+  show = Show.new(scene_of(["##.", "##.", "B+A"]), ada, bert)
   expect near_miss.find_all(show).map(miss => headline(show, miss)) == ["Only a corner hides Ada."]
 }
 
@@ -84,5 +84,5 @@ test "random scenes reach every headline, and every delay of each neighbor" {
     }
   }
 
-  expect (headlines.size, delays.size) == (7, 6)
+  expect (headlines.size, delays.size) == (8, 6)
 }
