@@ -13,6 +13,10 @@ import ./show
 import ./sight
 import ./strain
 
+// A search remembers each lead of each tick, so this limits its time, and its memory to about 60
+// MB.
+pub const max_leads = 1_200_000
+
 pub data Brief {
   role: Role,
   // The route has to end by this tick.
@@ -21,7 +25,7 @@ pub data Brief {
   width: Size,
   // Extra strain for being on each square, by index, to push a route out of its rut.
   tolls: List<Int>? = none,
-}
+} where (last_tick + 1) * width <= max_leads
 
 // The best route that's known to some step. `parent` is an index in the previous tick's leads.
 data Lead { step: Step, parent: Int, strain: Int, tally: Tally }
