@@ -26,6 +26,7 @@
 - Near misses fewer than 6 ticks apart count as one, and only the best is listed.
 - The list is ordered by delay, and then by distance. The picture lists the first 6, and the printed list has them all.
 - For the sake of near misses, a show may run a quarter longer than the first way that's found, plus 12 ticks.
+- A show of more than about 1,600 ticks gets a narrower search for near misses, so one of tens of thousands may have few.
 - If the search for a first way outgrows its `--effort`, the command says that it gave up, and not that the scene is impossible.
 - A plan whose rows are indented with different mixes of tabs and spaces is refused.
 - `--out` refuses to replace the scene's own file, even if that's given as standard input.

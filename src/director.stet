@@ -28,7 +28,7 @@ const max_turns = 6
 
 data Take { draft: Draft, score: Int }
 
-type Director { scene: read Scene, itineraries: [Itinerary; 2], budget: Budget, last_tick: Int }
+type Director { scene: read Scene, itineraries: [Itinerary; 2], budget: Budget, last_tick: Size }
 
 fn Director.judge(self, take routes: Draft) -> Take {
   var tally = Tally.new()
@@ -40,7 +40,9 @@ fn Director.judge(self, take routes: Draft) -> Take {
 }
 
 fn Director.reroute(self, current: Take, role: Role, take tolls: List<Int>? = none) -> Take? {
-  brief = Brief { role, last_tick: @last_tick, width: @budget.width, tolls }
+  // A very long show gets a narrower search.
+  width = min(@budget.width, restage.max_leads / (@last_tick + 1))
+  brief = Brief { role, last_tick: @last_tick, width, tolls }
   @judge(try restage.reroute(@scene, @itineraries[Int(role)], current.draft, brief))
 }
 
