@@ -77,6 +77,14 @@ test "--seed and --effort reach the search" with scenarios {
   })
 }
 
+test "an --effort that's out of range is told the real range" with scenarios {
+  effort = each(-1, 0, 256)
+  with_tool(() => {
+    expect run_command("errand --effort={effort}")
+      == failure(2, "--effort must be from 1 to 255 (see --help)")
+  })
+}
+
 test "cones are drawn only when they're asked for" with scenarios {
   with_tool(() => {
     expect run_command("errand").stdout.count("<clipPath") == 0
