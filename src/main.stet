@@ -23,7 +23,7 @@ data Options {
   effort: Effort = 1,  // search N times as hard
 }
 
-type Effort = u8 where it >= 1
+type Effort = Int where 1 <= it <= 255
 
 Options is cli.Cli { scene as "SCENE", out as "-o --out FILE" }
 
@@ -62,7 +62,7 @@ fn explain(scene: Scene, failure: NoDraft) -> Text {
 }
 
 fn choreograph(scene: Scene, options: Options) -> Show {
-  director.direct(scene, options.seed, Budget.for_effort(options.effort)) catch e {
+  director.direct(scene, options.seed, Budget.for_effort(u8(options.effort))) catch e {
     message = match e {
       Unreachable(lost) => "{lost.name} has no way to get to {lost.goal}"
       NoDraft(failure) => explain(scene, failure)

@@ -81,7 +81,7 @@ test "an --effort that's out of range is told the real range" with scenarios {
   effort = each(-1, 0, 256)
   with_tool(() => {
     expect run_command("errand --effort={effort}")
-      == failure(2, "--effort must be from 1 to 255 (see --help)")
+      == failure(2, "--effort must be 1 to 255 (see --help)")
   })
 }
 
