@@ -66,7 +66,7 @@ before anything is written. It's proved that whatever passes that check keeps th
 - A meeting is the last tick. One of them is on its place and the other is on the next square, and each faces and sees the other.
 
 **Proved.**
-- Each near miss that's handed to the list or the picture comes before any meeting. With its delay it's a sighting, by its watcher and from its distance, and no shorter delay of either neighbor would be one on that tick. Putting it into words and drawing it are only tested.
+- Each near miss that's handed to the list or the picture comes before any meeting. With its delay it's a sighting, by its watcher and from its distance, and no shorter delay of either neighbor would be one on that tick. If its gag is that a door shuts, one has. The other gags, the words and the drawing are only tested.
 - The near misses that are found are at least 6 ticks apart, and some are found if the show has any. Which of a cluster is kept is only tested.
 - Ranking them orders them by delay and then by distance, and neither adds nor loses any.
 - With nothing but floor in the rectangle between them, a neighbor sees the other exactly when they're within 45 degrees of the nose, however far away. What a wall, a pillar or a door hides is only tested, and the other proofs take it as given.
@@ -77,9 +77,9 @@ The proofs say nothing of a run that crashes or never ends.
 
 **Only tested.**
 - The search finds a choreography that passes the check, and calls a scene impossible only if it is. That's compared with trying everything on tiny plans.
-- Sight past walls, pillars and doors is compared with a separate slow model, in src/sight_model.tests.
-- The words are true. For the examples and for random scenes, src/proofreader.tests holds the printed script to the scene, and replays each listed call from it with the delay that's printed.
+- Sight past walls, pillars and doors is compared with a separate slow model, in src/sight_model.tests, on random plans and for every two pillars in a small room.
+- The words are true, except that "Only a pillar" or "Only a corner" may not be all that hides them. For the examples and for random scenes, src/proofreader.tests holds the printed script to the scene, and replays each listed call from it with the delay that's printed.
 - The picture shows the same choreography. For such scenes, src/picture/continuity.tests plays the whole SVG, and compares the building, figures, doors, ghosts, labels, cards and cones with the printout on every tick. It uses a small player of its own, and not a browser.
-- Random scenes are read as they were meant.
+- Random scenes are read as they were meant, and a plan's rows line up as they do in an editor.
 
 The search is a heuristic, so there may be a funnier show than the one that it finds.
