@@ -67,7 +67,7 @@ spec fn has_its_door(plan: Plan, gag: Gag, ghost: Pose, first: Pose, second: Pos
 }
 
 // It comes before any meeting, it's the sighting that it says with its delay, no shorter delay of
-// either neighbor would be a sighting on its tick, and any door that it says has shut has.
+// either neighbor would be a sighting on its tick, and its gag has the door that it needs.
 pub spec fn is_true_of(show: Show, miss: NearMiss) -> Bool {
   0 <= miss.tick < show.unseen_ticks
     and describes_sighting(

@@ -13,8 +13,7 @@ import ./show
 import ./sight
 import ./strain
 
-// A search remembers each lead of each tick, so this limits its time, and its memory to about 60
-// MB.
+// A search remembers each lead of each tick, so this limits its time and its memory.
 pub const max_leads = 1_200_000
 
 pub data Brief {

@@ -77,13 +77,6 @@ fn Screen.edge(self, eye: Square, aim: Aim, way: Int) -> Aim {
   edge
 }
 
-// A line to a body that has reached its last column, and not its last row, leaves the row first.
-proof fn never_overshoots(columns: Int, run: Int, rows: Int, last_row: Int, rise: Int) {
-  require 0 <= rows < last_row and columns >= 0 and run >= 0 and rise > 0
-  require 4 * (last_row * run - columns * rise) <= run + rise
-  claim (1 + 2 * rows) * run < (1 + 2 * columns) * rise
-}
-
 // Follows a line from `eye` until it's stopped or it reaches `target`.
 fn first_screen(plan: Plan, eye: Square, target: Square, aim: Aim) -> Screen? {
   require aim.leads_to_body(eye, target)
@@ -97,14 +90,10 @@ fn first_screen(plan: Plan, eye: Square, target: Square, aim: Aim) -> Screen? {
     // How far along the line it leaves this column and this row, on a scale that they share.
     column_end = (1 + 2 * (square.x - eye.x).abs()) * rise.abs()
     row_end = (1 + 2 * (square.y - eye.y).abs()) * run.abs()
-    spec (columns, rows) = ((square.x - eye.x).abs(), (square.y - eye.y).abs())
-    prove if square.x == target.x { row_end < column_end } by {
-      never_overshoots(columns, run.abs(), rows, (target.y - eye.y).abs(), rise.abs())
-    }
 
-    prove if square.y == target.y { column_end < row_end } by {
-      never_overshoots(rows, rise.abs(), columns, (target.x - eye.x).abs(), run.abs())
-    }
+    // A line to a body never overshoots its column or its row.
+    prove if square.x == target.x { row_end < column_end }
+    prove if square.y == target.y { column_end < row_end }
 
     (across, down) = (square.moved(run.sign(), 0), square.moved(0, rise.sign()))
     if column_end < row_end {
