@@ -147,3 +147,82 @@ test "a reader that goes away ends the tool with 141" with scenarios {
     expect process.wait_for_exit(1m) == 141
   })
 }
+
+fn two_errands(title: Str, rows: [Str], post: Char, shop: Char) -> Text {
+  """
+    title {title}
+    plan
+      {rows.join("\n  ")}
+    neighbor Ada at A
+      post a letter at {post}
+    neighbor Bert at B
+      buy a paper at {shop}
+    """
+}
+
+fn expect_list(scene_text: Str, list: Str) {
+  with_tool(() => {
+    expect run_command("- -o film.svg", input: scene_text) == CommandResult { stdout: list }
+  })
+}
+
+test "a pillar isn't the only thing between them if a wall is too" with scenarios {
+  set_time_limit(120s)
+  rows = ["#######", "#A.ooM#", "#...###", "#N...B#", "#######"]
+  expect_list(two_errands("Behind the Pillars", rows, post: 'B', shop: 'A'), """
+    Behind the Pillars
+    11 ticks unseen, with 1 close call. They never meet.
+
+     1. Tick 6: A pillar stands between them.
+        Had Ada been 1 tick late, Bert would have seen Ada, 4 steps away.
+
+    """)
+}
+
+test "nor if the watcher is facing away as well" with scenarios {
+  set_time_limit(120s)
+  rows = ["#######", "#A...M#", "#..o..#", "#N...B#", "#######"]
+  expect_list(two_errands("One Pillar", rows, post: 'M', shop: 'N'), """
+    One Pillar
+    8 ticks unseen, with 1 close call. They never meet.
+
+     1. Tick 2: A pillar stands between them.
+        Had Bert been 1 tick late, Bert would have seen Ada, 3 steps away.
+
+    """)
+}
+
+test "a pillar or a corner that's all that hides them keeps its Only" with scenarios {
+  set_time_limit(120s)
+  rows = ["#########", "#A.....M#", "#..o#...#", "#N.....B#", "#########"]
+  expect_list(two_errands("Pillar and Wall", rows, post: 'M', shop: 'N'), """
+    Pillar and Wall
+    15 ticks unseen, with 2 close calls. They never meet.
+
+     1. Tick 3: Only a pillar stands between them.
+        Had Ada been 1 tick late, Bert would have seen Ada, 3 steps away.
+
+     2. Tick 9: Only a corner hides Bert.
+        Had Bert been 1 tick late, Ada would have seen Bert, 3 steps away.
+
+    """)
+}
+
+test "so does a stub of wall, from either side" with scenarios {
+  set_time_limit(120s)
+  rows = ["#######", "#A...M#", "#..#..#", "#N...B#", "#######"]
+  expect_list(two_errands("The Stub", rows, post: 'B', shop: 'A'), """
+    The Stub
+    17 ticks unseen, with 3 close calls. They never meet.
+
+     1. Tick 7: Bert is looking the other way.
+        Had Ada been 1 tick late, Bert would have seen Ada, 1 step away.
+
+     2. Tick 1: Only a corner hides Bert.
+        Had Ada been 1 tick late, Ada would have seen Bert, 5 steps away.
+
+     3. Tick 13: Only a corner hides Ada.
+        Had Ada been 1 tick late, Bert would have seen Ada, 5 steps away.
+
+    """)
+}
