@@ -108,7 +108,7 @@ fn expect_true_call(rows: [Text], words: Printout, call: Call) {
   distance = distance_of(words, call)
   watcher = words.watcher(call) else {
     expect distance == 0 and call.what_if == "{opening}, they would have bumped into each other."
-    expect Role.all.any(role => is_true_headline(rows, words, call, role))
+    expect is_true_headline(rows, words, call, watcher: call.late.other())
     return
   }
 
@@ -141,12 +141,32 @@ fn is_true_headline(rows: [Text], words: Printout, call: Call, watcher: Role) ->
   has_closed = rows[left.y][left.x] == '+' and not [eye, target].has(left)
   has_opened = rows[entered.y][entered.x] == '+'
     and words.pose(call.late.other(), call.tick - 1).square != entered
+  (pose, hidden) = (words.pose(watcher, call.tick), words.name(watcher.other()))
   match call.headline {
     "One door closes just as another opens." => has_closed and has_opened
     "A door is shut just in time." => has_closed
     "A shut door stands between them." => screens.has('+')
-    "Only a pillar stands between them." => screens.has('o')
-    else =>
-      call.headline == "Only a corner hides {words.name(watcher.other())}." and screens.has('#')
+    "Only a pillar stands between them." => would_see_without_one(rows, "o", pose, target)
+    "A pillar stands between them." =>
+      screens.has('o') and not would_see_without_one(rows, "o", pose, target)
+    else => {
+      is_only = would_see_without_one(rows, "# ", pose, target)
+      call.headline == "{if is_only { "Only a" } else { "A" }} corner hides {hidden}."
+        and (screens.has('#') or screens.has(' '))
+    }
   }
+}
+
+// Rubs out each square that has one of these symbols in turn, anywhere on the plan.
+fn would_see_without_one(rows: [Text], symbols: Str, watcher: Pose, target: Square) -> Bool {
+  for y, row in rows {
+    for x in 0..row.size {
+      if not symbols.bytes.has(row[x]) { continue }
+      var redrawn = copy rows
+      redrawn[y] = "{row[..x]}.{row[x + 1..]}"
+      if sight_model.sees(redrawn, watcher, target) { return true }
+    }
+  }
+
+  false
 }

@@ -1,10 +1,13 @@
 // Quick shows, for tests of what's printed and drawn.
+import random
 import ./director { Budget }
 import ./near_miss
+import ./pose { Facing, Pose }
 import ./printout { Printout }
 import ./report
 import ./scene_file
-import ./show { Show }
+import ./show { Part, Show }
+import ./sight
 import ./sketch { Sketch }
 
 pub const wash_day: Str = embed "../examples/wash-day.farce"
@@ -17,6 +20,10 @@ fn of_scene(scene_text: Str, takes: Size) -> Rehearsal? {
   budget = Budget { draft_nodes: 100_000, takes, upsets_per_take: 1, width: 200 }
   scene = scene_file.parse(scene_text)
   show = director.direct(scene, 1, budget) catch _ { return none }
+  of_show(scene_text, show)
+}
+
+fn of_show(scene_text: Str, take show: Show) -> Rehearsal {
   printed = "{report.closest_calls(show, near_miss.find_all(show))}\n{report.script(show)}"
   Rehearsal { scene_text, show, words: Printout.parse(printed) }
 }
@@ -36,4 +43,44 @@ pub fn of_sketch(seed: Int) -> Rehearsal {
   }
 
   panic("some scene can be played")
+}
+
+// Two who wander at random, unseen, in a hall with every kind of obstacle. That needs no search, so
+// the hall can be large enough for one thing to stand behind another.
+pub fn of_stroll(seed: Int) -> Rehearsal {
+  var rng = random.new(seed)
+  rows = List.filled_by(7, y => {
+    List
+      .filled_by(10, x => match (x, y) {
+        (2, 2) => "A"
+        (7, 4) => "B"
+        (0, _) | (9, _) => "."
+        else => "{Char("................oo#+ "[rng.below(21)])}"
+      })
+      .join("")
+  })
+
+  scene_text = "plan\n  {rows.join("\n  ")}\nneighbor Ada at A\nneighbor Bert at B\n"
+  scene = scene_file.parse(scene_text)
+  var ada: List<Pose> = [Pose { square: scene.first.start, facing: :west }]
+  var bert: List<Pose> = [Pose { square: scene.second.start, facing: :east }]
+  while ada.size < 60 {
+    (one, other) = (ada[ada.size - 1], bert[bert.size - 1])
+    (next, other_next) = (wander(one, edit rng), wander(other, edit rng))
+    if one.can_become(next, scene.plan)
+        and other.can_become(other_next, scene.plan)
+        and not sight.is_sighting(scene.plan, next, other_next)
+        and not show.trade_places(one.square, next.square, other.square, other_next.square) {
+      ada.push(next)
+      bert.push(other_next)
+    }
+  }
+
+  (first, second) = (Part { poses: ada, errand_starts: [] }, Part { poses: bert, errand_starts: [] })
+  of_show(scene_text, Show.new(scene, first, second))
+}
+
+fn wander(from: Pose, edit rng: random.Rng) -> Pose {
+  square = from.square.around().get(rng.below(5)) else from.square
+  Pose { square, facing: Facing.all[rng.below(8)] }
 }

@@ -86,3 +86,9 @@ test "random scenes reach every headline, and every delay of each neighbor" {
 
   expect (headlines.size, delays.size) == (8, 6)
 }
+
+test "every word about a stroll among obstacles is true" {
+  set_time_limit(120s)
+  played = rehearsal.of_stroll(each(0..200))
+  proofreader.expect_true_words(played.scene_text, played.words)
+}
