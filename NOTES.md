@@ -25,6 +25,7 @@ None.
 - Standing still is shown as tying a shoelace, unless it's an errand, a turn of one or two ticks, or the rest at the end of a show with no meeting. Someone tying a shoelace can still see.
 - A wait may be there only for a gag.
 - Near misses fewer than 6 ticks apart count as one, even in a long chain. The funniest is listed, though another may be nearer.
+- For "Only", turning one square of the card's kind into floor has to let the watcher see the other, as both really stand and face. A corner's kind is a wall or the outside, and a bump's watcher is the one on time. Otherwise the card begins "A pillar" or "A corner".
 - A card says that a door shuts only if the late neighbor has left it in the last 3 ticks, and nobody is in it now.
 - The list is ordered by delay, and then by distance. The picture lists the first 6, and the printed list has them all.
 - For the sake of near misses, a show may run a quarter longer than the first way that's found, plus 12 ticks.

@@ -125,6 +125,18 @@ pub fn Plan.tile(self, square: Square) -> Tile {
   if 0 <= square.x < @width and 0 <= square.y < @height { @tiles[@index(square)] } else { :outside }
 }
 
+// The same plan, with whatever stands on `square` taken away.
+pub fn Plan.with_floor(self, square: Square) -> Plan {
+  require 0 <= square.x < @width and 0 <= square.y < @height
+  claim every other: Square {
+    result.tile(other) == if other == square { :floor } else { @tile(other) }
+  }
+
+  var redrawn = copy self
+  redrawn.tiles[@index(square)] = :floor
+  redrawn
+}
+
 pub spec fn Plan.has_distance(self, distances: [Int?], square: Square) -> Bool {
   0 <= square.x < @width
     and 0 <= square.y < @height

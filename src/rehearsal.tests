@@ -76,7 +76,8 @@ pub fn of_stroll(seed: Int) -> Rehearsal {
     }
   }
 
-  (first, second) = (Part { poses: ada, errand_starts: [] }, Part { poses: bert, errand_starts: [] })
+  (first, second) =
+    (Part { poses: ada, errand_starts: [] }, Part { poses: bert, errand_starts: [] })
   of_show(scene_text, Show.new(scene, first, second))
 }
 

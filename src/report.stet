@@ -2,8 +2,10 @@
 import unicode
 import ./activity { Activity }
 import ./near_miss { NearMiss }
+import ./plan { Tile }
 import ./scene { Neighbor, Role }
 import ./show { Show }
+import ./sight
 
 fn describe(doing: Activity, neighbor: Neighbor) -> Text {
   match doing {
@@ -33,14 +35,27 @@ pub fn script(show: Show) -> Text {
   unicode.format_table(rows, [])
 }
 
+// It's "Only a" if one square with one of these tiles is all that keeps the watcher from seeing the
+// other, as both really stand and face.
+fn article(show: Show, miss: NearMiss, tiles: [Tile]) -> Str {
+  (watcher, hidden) =
+    (show.pose(miss.watcher, miss.tick), show.pose(miss.watcher.other(), miss.tick))
+  if sight.sees_without_one(show.scene.plan, tiles, watcher, hidden.square) {
+    "Only a"
+  } else {
+    "A"
+  }
+}
+
 // What saved them, as a silent film's title card would put it.
 pub fn headline(show: Show, miss: NearMiss) -> Text {
+  hidden = show.scene.neighbor(miss.watcher.other()).name
   match miss.gag {
     :two_doors => "One door closes just as another opens."
-    :pillar => "Only a pillar stands between them."
+    :pillar => "{article(show, miss, [:pillar])} pillar stands between them."
     :door => "A door is shut just in time."
     :shut_door => "A shut door stands between them."
-    :corner => "Only a corner hides {show.scene.neighbor(miss.watcher.other()).name}."
+    :corner => "{article(show, miss, [:wall, :outside])} corner hides {hidden}."
     :turned_head => "{show.scene.neighbor(miss.watcher).name} is looking the other way."
   }
 }

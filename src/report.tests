@@ -33,7 +33,7 @@ test "nor is one that the other neighbor is holding open" {
   ada = part_of("2,2,north 1,2,north 2,2,north 2,1,north 2,0,north")
   bert = part_of("0,2,south ".repeat(4) + "1,2,south")
   show = Show.new(scene_of(["##.", "##.", "B+A"]), ada, bert)
-  expect near_miss.find_all(show).map(miss => headline(show, miss)) == ["Only a corner hides Ada."]
+  expect near_miss.find_all(show).map(miss => headline(show, miss)) == ["A corner hides Ada."]
 }
 
 // `late` has the last of the `opening` poses on tick 1, and is safe from then on. The other comes
@@ -84,7 +84,7 @@ test "random scenes reach every headline, and every delay of each neighbor" {
     }
   }
 
-  expect (headlines.size, delays.size) == (8, 6)
+  expect (headlines.size, delays.size) == (11, 6)
 }
 
 test "every word about a stroll among obstacles is true" {

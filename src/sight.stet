@@ -155,3 +155,32 @@ pub fn sees(plan: Plan, watcher: Pose, target: Square) -> Bool {
 pub fn is_sighting(plan: Plan, one: Pose, other: Pose) -> Bool {
   sees(plan, one, other.square) or sees(plan, other, one.square)
 }
+
+// Whether someone who's unseen on `target` would be seen if a single square with one of these tiles
+// were floor.
+pub fn sees_without_one(plan: Plan, tiles: [Tile], watcher: Pose, target: Square) -> Bool {
+  claim if result {
+    any square: Square {
+      0 <= square.x < plan.width
+        and 0 <= square.y < plan.height
+        and tiles.has(plan.tile(square))
+        and sees(plan.with_floor(square), watcher, target)
+    }
+  }
+
+  eye = watcher.square
+  (dx, dy) = (target.x - eye.x, target.y - eye.y)
+  for y in min(eye.y, target.y)..=max(eye.y, target.y) {
+    for x in min(eye.x, target.x)..=max(eye.x, target.x) {
+      // Each try copies the plan, so leave out the squares that no line to the body comes near.
+      if ((x - eye.x) * dy - (y - eye.y) * dx).abs() > eye.steps_to(target) { continue }
+
+      square = Square { x, y }
+      if tiles.has(plan.tile(square)) and sees(plan.with_floor(square), watcher, target) {
+        return true
+      }
+    }
+  }
+
+  false
+}

@@ -129,3 +129,27 @@ test "sight agrees with the model across halls of scattered obstacles" {
 
   expect_same_view(rows, Square { x: 0, y: 0 }, :southeast)
 }
+
+test "no square that's left untried could have let the watcher see" {
+  set_time_limit(120s)
+  var rng = random.new(each(0..30))
+  rows = List.filled_by(12, _ => {
+    List.filled_by(16, _ => if rng.chance(0.15) { "o" } else { "." }).join("")
+  })
+
+  plan = Plan.parse(rows.map(row => row[..]))
+  (floors, pillars) = (
+    plan.squares().filter(at => plan.tile(at) == :floor),
+    plan.squares().filter(at => plan.tile(at) == :pillar),
+  )
+  redrawn = pillars.map(at => plan.with_floor(at))
+  eye = floors[rng.below(floors.size)]
+  for facing in Facing.all {
+    watcher = Pose { square: eye, facing }
+    for target in floors {
+      if sees(plan, watcher, target) { continue }
+      expect sees_without_one(plan, [:pillar], watcher, target)
+        == redrawn.any(other => sees(other, watcher, target))
+    }
+  }
+}
