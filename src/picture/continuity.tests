@@ -20,6 +20,9 @@ const card_backing = "#15100c"
 const badge_radius = 11.0
 const side = 40.0
 
+// How far off the drawing's rounding may put a line, in squares.
+const rounding = 0.001
+
 // What's showing at one moment. `stage` is the top left corner of the plan.
 data Screen { film: read Film, shapes: List<Shape>, stage: Placement }
 
@@ -91,7 +94,7 @@ pub fn expect_same_show(scene_text: Str, words: Printout, svg: Str, has_cones: B
   poster = Screen(still, 0.0)
   poster.expect_building(rows)
   poster.expect_figures(words, 0)
-  poster.expect_ghost(words, none)
+  poster.expect_ghost(rows, words, none)
   poster.expect_call_list(words)
   for role in Role.all { poster.expect_errand_list(scene, rows, role) }
 
@@ -109,7 +112,7 @@ pub fn expect_same_show(scene_text: Str, words: Printout, svg: Str, has_cones: B
       screen = Screen(film, time)
       screen.expect_figures(words, tick)
       screen.expect_doors(rows, words, tick)
-      screen.expect_ghost(words, call)
+      screen.expect_ghost(rows, words, call)
       screen.expect_card(scene, call, is_over)
       screen.expect_badge(words, tick)
       for role in Role.all {
@@ -121,7 +124,7 @@ pub fn expect_same_show(scene_text: Str, words: Printout, svg: Str, has_cones: B
     }
 
     if tick > 0 {
-      Screen(film, (stops[tick - 1].1 + arrival) / 2.0).expect_mid_step(words, tick)
+      Screen(film, (stops[tick - 1].1 + arrival) / 2.0).expect_mid_step(rows, words, tick)
     }
   }
 }
@@ -150,7 +153,7 @@ fn Screen.expect_building(self, rows: [Text]) {
   }
 
   marks = @shapes.filter(shape => shape.text.size == 1 and shape.placement == @stage)
-  expect marks.size == rows.join("").bytes.count(symbol => symbol is not '#' | 'o' | '+' | '.')
+  expect marks.size == rows.join("").bytes.count(symbol => symbol is not '#' | 'o' | '+' | '.' | ' ')
   for mark in marks {
     expect squares_with(rows, mark.text[0]) == [@square_at(@middle_of(mark))]
   }
@@ -184,8 +187,8 @@ fn Screen.expect_doors(self, rows: [Text], words: Printout, tick: Int) {
 }
 
 // Halfway to `tick`, each is halfway to their square.
-fn Screen.expect_mid_step(self, words: Printout, tick: Int) {
-  @expect_ghost(words, none)
+fn Screen.expect_mid_step(self, rows: [Text], words: Printout, tick: Int) {
+  @expect_ghost(rows, words, none)
   for role in Role.all {
     (from, to) = (words.pose(role, tick - 1).square, words.pose(role, tick).square)
     (x, y) = @locate(@body(role))
@@ -194,7 +197,7 @@ fn Screen.expect_mid_step(self, words: Printout, tick: Int) {
 }
 
 // The late neighbor's ghost, and the glance from the watcher to the other, show only during a call.
-fn Screen.expect_ghost(self, words: Printout, during: Call?) {
+fn Screen.expect_ghost(self, rows: [Text], words: Printout, during: Call?) {
   parts = @filled("ellipse", ghost_white)
   glances = @shapes.filter(
     shape => shape.name == "path" and Role.all.any(role => shape.stroke == ink.coat(role))
@@ -212,11 +215,45 @@ fn Screen.expect_ghost(self, words: Printout, during: Call?) {
 
   glance = only(glances)
   watcher: Role = if glance.stroke == ink.coat(:first) { :first } else { :second }
-  expect watcher == (words.watcher(call) else watcher)
-  ends = viewer.numbers_in(glance.path)
+  expect watcher == (words.watcher(call) else call.late.other())
+  [from, to] = viewer.numbers_in(glance.path)
     .chunks(2)
-    .map(end => @square_at(glance.placement.moved(end[0], end[1])))
-  expect ends == [watcher, watcher.other()].map(role => words.pose_if_late(role, call).square)
+    .map(end => @locate(glance.placement.moved(end[0], end[1]))) else panic("a glance is straight")
+
+  // It ends on the body, which fills the middle half of its square.
+  (eye, target) =
+    (words.pose_if_late(watcher, call).square, words.pose_if_late(watcher.other(), call).square)
+  middle = (F64(target.x), F64(target.y))
+  expect gap_between(from, (F64(eye.x), F64(eye.y))) < rounding
+  expect gap_between(to, middle) < 0.25 + rounding
+  expect is_unobstructed(rows, [eye, target], from, to)
+  if is_unobstructed(rows, [eye, target], from, middle) { expect gap_between(to, middle) < rounding }
+}
+
+fn gap_between(one: (F64, F64), other: (F64, F64)) -> F64 {
+  max((one.0 - other.0).abs(), (one.1 - other.1).abs())
+}
+
+// Whether the line from `from` to `to` comes within `reach` of (x, y), both across and down.
+fn comes_within(from: (F64, F64), to: (F64, F64), x: F64, y: F64, reach: F64) -> Bool {
+  (run, rise) = (to.0 - from.0, to.1 - from.1)
+  min(from.0, to.0) - reach < x < max(from.0, to.0) + reach
+    and min(from.1, to.1) - reach < y < max(from.1, to.1) + reach
+    and ((x - from.0) * rise - (y - from.1) * run).abs() < reach * (run.abs() + rise.abs())
+}
+
+// The line enters nothing solid, and doesn't squeeze between two that touch at a corner. A door is
+// open if it's `occupied`.
+fn is_unobstructed(rows: [Text], occupied: [Square], from: (F64, F64), to: (F64, F64)) -> Bool {
+  solids = "#o+ ".bytes
+    .flat_map(symbol => squares_with(rows, symbol))
+    .filter(square => not occupied.has(square))
+  solids.all(solid => {
+    (x, y) = (F64(solid.x), F64(solid.y))
+    not comes_within(from, to, x, y, 0.5 - rounding) and [-1, 1].all(dx => {
+      not (solids.has(solid.moved(dx, 1)) and comes_within(from, to, x + F64(dx) / 2.0, y + 0.5, rounding))
+    })
+  })
 }
 
 // The card that can be read is the one on the last backing.

@@ -25,3 +25,8 @@ test "a random scene's picture shows what its script says" (seed: Int, has_cones
   set_time_limit(120s)
   expect_true_picture(rehearsal.of_sketch(seed), has_cones)
 }
+
+test "a stroll among obstacles is drawn as its script says" {
+  set_time_limit(120s)
+  expect_true_picture(rehearsal.of_stroll(each(0..60)), has_cones: false)
+}
