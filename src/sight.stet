@@ -51,7 +51,7 @@ fn obstacle_on(plan: Plan, square: Square, target: Square) -> Tile? {
 }
 
 // The direction of a line from the middle of the eye's square, on any scale.
-data Aim { run: Int, rise: Int }
+pub data Aim { run: Int, rise: Int }
 
 // Whether the line leads to a body on `target`. A body fills the middle half of its square.
 fn Aim.leads_to_body(self, eye: Square, target: Square) -> Bool {
@@ -59,6 +59,23 @@ fn Aim.leads_to_body(self, eye: Square, target: Square) -> Bool {
   (dx == 0 or dx.sign() == @run.sign())
     and (dy == 0 or dy.sign() == @rise.sign())
     and 4 * (dx.abs() * @rise.abs() - dy.abs() * @run.abs()).abs() <= @run.abs() + @rise.abs()
+}
+
+// Whether the line goes through the inside of `square`, and doesn't just graze it.
+spec fn Aim.enters(self, eye: Square, square: Square) -> Bool {
+  2 * ((square.x - eye.x) * @rise - (square.y - eye.y) * @run).abs() < @run.abs() + @rise.abs()
+}
+
+// On its way to `target`, the line goes through nothing but floor.
+spec fn Aim.is_unobstructed(self, plan: Plan, eye: Square, target: Square) -> Bool {
+  every square: Square {
+    if is_between(square, eye, target)
+        and square != eye
+        and square != target
+        and @enters(eye, square) {
+      plan.tile(square) == :floor
+    }
+  }
 }
 
 // What stops a line. It's two squares that touch at a corner, or else one square twice.
@@ -81,11 +98,22 @@ fn Screen.edge(self, eye: Square, aim: Aim, way: Int) -> Aim {
 fn first_screen(plan: Plan, eye: Square, target: Square, aim: Aim) -> Screen? {
   require aim.leads_to_body(eye, target)
   claim if is_open_floor(plan, eye, target) { result is none }
+  claim if result is none { aim.is_unobstructed(plan, eye, target) }
 
   Aim { run, rise } = aim
   var square = eye
   while square != target {
     invariant is_between(square, eye, target)
+
+    // Whatever the line enters is floor, or is still to come.
+    invariant every other: Square {
+      if is_between(other, eye, target)
+          and other != eye
+          and other != target
+          and aim.enters(eye, other) {
+        plan.tile(other) == :floor or (is_between(other, square, target) and other != square)
+      }
+    }
 
     // How far along the line it leaves this column and this row, on a scale that they share.
     column_end = (1 + 2 * (square.x - eye.x).abs()) * rise.abs()
@@ -118,24 +146,38 @@ fn first_screen(plan: Plan, eye: Square, target: Square, aim: Aim) -> Screen? {
   none
 }
 
-// The first thing that hides the middle of `target` from `eye`, or none if any part of a body there
-// would be in plain view.
-pub fn screen_between(plan: Plan, eye: Square, target: Square) -> Tile? {
-  claim if is_open_floor(plan, eye, target) { result is none }
+pub type View =
+  | clear(Aim)    // a line to some part of the body, which is its middle if that's in view
+  | hidden(Tile)  // the first thing that hides its middle, if no part is in view
+
+// How a body on `target` looks from `eye`, to someone who's facing it.
+pub fn view_of(plan: Plan, eye: Square, target: Square) -> View {
+  claim if is_open_floor(plan, eye, target) { result is :clear(_) }
+  claim if result is :clear(aim) {
+    aim.leads_to_body(eye, target) and aim.is_unobstructed(plan, eye, target)
+  }
 
   middle = Aim { run: target.x - eye.x, rise: target.y - eye.y }
-  screen = try first_screen(plan, eye, target, middle)
+  screen = first_screen(plan, eye, target, middle) else return :clear(middle)
 
   // Looks past each screen in turn, to each side, until a line gets through or misses the body.
   for way in [1, -1] {
     var aim = screen.edge(eye, middle, way)
     while aim.leads_to_body(eye, target) {
-      next = try first_screen(plan, eye, target, aim)
+      next = first_screen(plan, eye, target, aim) else return :clear(aim)
       aim = next.edge(eye, aim, way)
     }
   }
 
-  screen.tile
+  :hidden(screen.tile)
+}
+
+// The first thing that hides the middle of `target` from `eye`, or none if any part of a body there
+// would be in plain view.
+pub fn screen_between(plan: Plan, eye: Square, target: Square) -> Tile? {
+  claim if is_open_floor(plan, eye, target) { result is none }
+
+  if view_of(plan, eye, target) is :hidden(tile) { tile } else { none }
 }
 
 pub fn sees(plan: Plan, watcher: Pose, target: Square) -> Bool {

@@ -153,7 +153,8 @@ fn Screen.expect_building(self, rows: [Text]) {
   }
 
   marks = @shapes.filter(shape => shape.text.size == 1 and shape.placement == @stage)
-  expect marks.size == rows.join("").bytes.count(symbol => symbol is not '#' | 'o' | '+' | '.' | ' ')
+  expect marks.size
+    == rows.join("").bytes.count(symbol => symbol is not '#' | 'o' | '+' | '.' | ' ')
   for mark in marks {
     expect squares_with(rows, mark.text[0]) == [@square_at(@middle_of(mark))]
   }
@@ -217,8 +218,9 @@ fn Screen.expect_ghost(self, rows: [Text], words: Printout, during: Call?) {
   watcher: Role = if glance.stroke == ink.coat(:first) { :first } else { :second }
   expect watcher == (words.watcher(call) else call.late.other())
   [from, to] = viewer.numbers_in(glance.path)
-    .chunks(2)
-    .map(end => @locate(glance.placement.moved(end[0], end[1]))) else panic("a glance is straight")
+      .chunks(2)
+      .map(end => @locate(glance.placement.moved(end[0], end[1])))
+    else panic("a glance is straight")
 
   // It ends on the body, which fills the middle half of its square.
   (eye, target) =
@@ -227,7 +229,9 @@ fn Screen.expect_ghost(self, rows: [Text], words: Printout, during: Call?) {
   expect gap_between(from, (F64(eye.x), F64(eye.y))) < rounding
   expect gap_between(to, middle) < 0.25 + rounding
   expect is_unobstructed(rows, [eye, target], from, to)
-  if is_unobstructed(rows, [eye, target], from, middle) { expect gap_between(to, middle) < rounding }
+  if is_unobstructed(rows, [eye, target], from, middle) {
+    expect gap_between(to, middle) < rounding
+  }
 }
 
 fn gap_between(one: (F64, F64), other: (F64, F64)) -> F64 {
@@ -251,7 +255,8 @@ fn is_unobstructed(rows: [Text], occupied: [Square], from: (F64, F64), to: (F64,
   solids.all(solid => {
     (x, y) = (F64(solid.x), F64(solid.y))
     not comes_within(from, to, x, y, 0.5 - rounding) and [-1, 1].all(dx => {
-      not (solids.has(solid.moved(dx, 1)) and comes_within(from, to, x + F64(dx) / 2.0, y + 0.5, rounding))
+      not (solids.has(solid.moved(dx, 1))
+        and comes_within(from, to, x + F64(dx) / 2.0, y + 0.5, rounding))
     })
   })
 }
