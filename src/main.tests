@@ -226,3 +226,63 @@ test "so does a stub of wall, from either side" with scenarios {
 
     """)
 }
+
+test "a bump is missed by a whisker, and not by looking the other way" with scenarios {
+  set_time_limit(120s)
+  rows = ["########", "#A..##M#", "#......#", "#N....B#", "########"]
+  expect_list(two_errands("Two Walls", rows, post: 'B', shop: 'A'), """
+    Two Walls
+    14 ticks unseen, with 2 close calls. They never meet.
+
+     1. Tick 4: They miss each other by a whisker.
+        Had Ada been 1 tick late, they would have bumped into each other.
+
+     2. Tick 13: A corner hides Ada.
+        Had Ada been 1 tick late, Bert would have seen Ada, 6 steps away.
+
+    """)
+}
+
+test "a whisker is listed with the other cards" with scenarios {
+  set_time_limit(120s)
+  rows = ["#########", "#A.....M#", "#..o.o..#", "#N.....B#", "#########"]
+  expect_list(two_errands("The Whisker", rows, post: 'B', shop: 'A'), """
+    The Whisker
+    19 ticks unseen, with 3 close calls. They never meet.
+
+     1. Tick 8: They miss each other by a whisker.
+        Had Bert been 1 tick late, they would have bumped into each other.
+
+     2. Tick 2: A pillar stands between them.
+        Had Ada been 1 tick late, Ada would have seen Bert, 5 steps away.
+
+     3. Tick 14: Only a pillar stands between them.
+        Had Ada been 1 tick late, Bert would have seen Ada, 5 steps away.
+
+    """)
+}
+
+test "so it is on a plan with no outer wall" with scenarios {
+  set_time_limit(120s)
+  rows = [
+    "A...o....M", "..........", "..o....o..", "..........", "....o.....", "..........",
+    "..o....o..", "..........", "..........", "N...o....B",
+  ]
+  expect_list(two_errands("The Colonnade", rows, post: 'M', shop: 'N'), """
+    The Colonnade
+    31 ticks unseen, with 4 close calls. They never meet.
+
+     1. Tick 15: They miss each other by a whisker.
+        Had Ada been 1 tick late, they would have bumped into each other.
+
+     2. Tick 8: A pillar stands between them.
+        Had Ada been 1 tick late, Ada would have seen Bert, 4 steps away.
+
+     3. Tick 21: Only a pillar stands between them.
+        Had Ada been 1 tick late, Bert would have seen Ada, 6 steps away.
+
+     4. Tick 27: Only a pillar stands between them.
+        Had Ada been 1 tick late, Bert would have seen Ada, 17 steps away.
+
+    """)
+}
