@@ -26,6 +26,7 @@ None.
 - A wait may be there only for a gag.
 - Near misses fewer than 6 ticks apart count as one, even in a long chain. The funniest is listed, though another may be nearer.
 - For "Only", turning one square of the card's kind into floor has to let the watcher see the other, as both really stand and face. A corner's kind is a wall or the outside, and a bump's watcher is the one on time. Otherwise the card begins "A pillar" or "A corner".
+- A bump with nothing between them reads "They miss each other by a whisker.", and never that someone is looking the other way.
 - A card says that a door shuts only if the late neighbor has left it in the last 3 ticks, and nobody is in it now.
 - A dotted glance runs straight from the middle of the watcher's square to a part of the other's body that would have been in view, with both placed as they'd be with the delay. It ends at the body's middle if that's in view, and may graze a corner.
 - The list is ordered by delay, and then by distance. The picture lists the first 6, and the printed list has them all.

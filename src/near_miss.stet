@@ -27,6 +27,9 @@ pub table Gag | appeal: Int {
 // `distance` steps away.
 pub data NearMiss { tick: Int, late: Role, delay: Delay, watcher: Role, distance: Int, gag: Gag }
 
+// They would have been on the same square. The watcher is then the one who's on time.
+pub fn NearMiss.is_bump(self) -> Bool { @distance == 0 }
+
 // A neighbor who's `delay` ticks late waits that long at the start, and then plays the same part.
 spec fn delayed(poses: [Pose], tick: Int, delay: Int) -> Pose {
   require 0 <= tick < poses.size and delay >= 0

@@ -130,7 +130,10 @@ fn is_true_headline(rows: [Text], words: Printout, call: Call, watcher: Role) ->
     (words.pose(watcher, call.tick).square, words.pose(watcher.other(), call.tick).square)
   if Facing.all.any(facing => sight_model.sees(rows, Pose { square: eye, facing }, target)) {
     // Looking away prevents no bump.
-    if distance_of(words, call) == 0 { return call.headline == "They miss each other by a whisker." }
+    if distance_of(words, call) == 0 {
+      return call.headline == "They miss each other by a whisker."
+    }
+
     return call.headline == "{words.name(watcher)} is looking the other way."
   }
 

@@ -56,6 +56,7 @@ pub fn headline(show: Show, miss: NearMiss) -> Text {
     :door => "A door is shut just in time."
     :shut_door => "A shut door stands between them."
     :corner => "{article(show, miss, [:wall, :outside])} corner hides {hidden}."
+    :turned_head if miss.is_bump() => "They miss each other by a whisker."
     :turned_head => "{show.scene.neighbor(miss.watcher).name} is looking the other way."
   }
 }
@@ -64,7 +65,7 @@ pub fn what_if(show: Show, miss: NearMiss) -> Text {
   late = show.scene.neighbor(miss.late).name
   watcher = show.scene.neighbor(miss.watcher).name
   target = show.scene.neighbor(miss.watcher.other()).name
-  upshot = if miss.distance == 0 {
+  upshot = if miss.is_bump() {
     "they would have bumped into each other"
   } else {
     "{watcher} would have seen {target}, {miss.distance.with_noun("step", "steps")} away"

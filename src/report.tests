@@ -84,7 +84,7 @@ test "random scenes reach every headline, and every delay of each neighbor" {
     }
   }
 
-  expect (headlines.size, delays.size) == (11, 6)
+  expect (headlines.size, delays.size) == (12, 6)
 }
 
 test "every word about a stroll among obstacles is true" {
