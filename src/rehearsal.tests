@@ -23,7 +23,7 @@ fn of_scene(scene_text: Str, takes: Size) -> Rehearsal? {
   of_show(scene_text, show)
 }
 
-fn of_show(scene_text: Str, take show: Show) -> Rehearsal {
+pub fn of_show(scene_text: Str, take show: Show) -> Rehearsal {
   printed = "{report.closest_calls(show, near_miss.find_all(show))}\n{report.script(show)}"
   Rehearsal { scene_text, show, words: Printout.parse(printed) }
 }

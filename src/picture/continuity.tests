@@ -320,6 +320,38 @@ fn Screen.expect_label(self, words: Printout, role: Role, tick: Int) {
   owner = words.pose(role, tick).square
   expect (x - F64(owner.x)).abs() * side < @film.number(bubble, "width") / 2.0
   expect (rounded(y) - owner.y).abs() == 1
+  @expect_tail(bubble, owner)
+  @expect_clear_of_lettering(bubble)
+}
+
+// The tail starts in the bubble, and its tip is in the owner's square.
+fn Screen.expect_tail(self, bubble: Shape, owner: Square) {
+  tail = only(@shapes.filter(shape => shape.element == bubble.element - 1))
+  [x, y, run, rise, ..] = viewer.numbers_in(tail.path) else panic("a tail is a triangle")
+  (base, (start, end)) = (tail.placement.moved(x, y), @corners_of(bubble))
+  expect start.x < base.x < end.x and start.y < base.y < end.y
+
+  (tip_x, tip_y) = @locate(tail.placement.moved(x + run, y + rise))
+  expect (rounded(100.0 * tip_x), rounded(tip_y)) == (100 * owner.x, owner.y)
+}
+
+// The top left and bottom right corners of a rectangle, outside its stroke.
+fn Screen.corners_of(self, shape: Shape) -> (Placement, Placement) {
+  edge = @film.number(shape, "stroke-width")
+  start = shape.placement.moved(@film.number(shape, "x") - edge / 2.0, @film.number(shape, "y") - edge / 2.0)
+  (start, start.moved(@film.number(shape, "width") + edge, @film.number(shape, "height") + edge))
+}
+
+// The title is above the label, the card below it and the errand lists to its right, and they're
+// all in the picture.
+fn Screen.expect_clear_of_lettering(self, bubble: Shape) {
+  title = @filled("text", ink.gold)[0]
+  descenders = @middle_of(title).y + @film.number(title, "font-size") / 3.0
+  card = @corners_of(@filled("rect", card_backing)[0]).0
+  lists = only(@filled("text", ink.tint(:first))).placement
+  (start, end) = @corners_of(bubble)
+  expect 0.0 < descenders < start.y and end.y < card.y < @film.view_box()[3]
+  expect 0.0 < start.x and end.x < lists.x < @film.view_box()[2]
 }
 
 fn Screen.expect_errand_list(self, scene: Scene, rows: [Text], role: Role) {

@@ -1,4 +1,5 @@
 import /src/rehearsal { Rehearsal }
+import /src/scene_file
 import /src/stage { part_of, scene_of }
 import ./continuity
 import ./viewer { Film }
@@ -40,4 +41,45 @@ test "a name on the bottom row of a plan with no outer wall doesn't cover the op
   card = shapes.first_where(shape => shape.fill == "#15100c") else panic("there's a card")
   expect name.placement.moved(0.0, film.number(name, "y") + film.number(name, "height")).y
     < card.placement.y
+}
+
+test "labels in the corners keep clear of the lettering, whatever the size of the plan" {
+  set_time_limit(120s)
+  (columns, rows) = (each(1, 2, 5, 7, 8, 13, 14, 21, 60), each(1, 2, 3, 4, 5, 9, 10, 16, 22, 60))
+  if columns * rows == 1 { return }
+
+  (ada_x, bert_x) = each((0, columns - 1), (columns - 1, 0))
+  lines = List.filled_by(rows, y => {
+    List
+      .filled_by(columns, x => {
+        if (x, y) == (ada_x, 0) { "A" } else if (x, y) == (bert_x, rows - 1) { "B" } else { "." }
+      })
+      .join("")
+  })
+
+  errand = "look high and low for the key to the coal cellar"
+  scene_text = """
+    plan
+      {lines.join("\n  ")}
+    neighbor Ada at A
+      {errand} at A for 1
+    neighbor Bert at B
+      {errand} at B for 1
+    """
+
+  (ada, bert) = ("{ada_x},0,north ", "{bert_x},{rows - 1},south ")
+  show = Show.new(
+    scene_file.parse(scene_text),
+    part_of(ada.repeat(3), [2]),
+    part_of(bert.repeat(3), [2]),
+  )
+  expect_true_picture(rehearsal.of_show(scene_text, show), has_cones: false)
+}
+
+// The door is in the outer wall, but nobody has a label there.
+test "a plan with an outer wall fills the stage, and leaves no more room for labels" {
+  scene = scene_of(["##+##", "#A..#"] + List.filled(6, "#...#") + ["#..B#", "#####"])
+  picture = svg(Show.new(scene, part_of("1,1,north"), part_of("3,8,south")), [], false)
+  expect picture.contains("translate(340.0 100.0) scale(1.55000)")
+  expect picture.contains("translate(70 744)")
 }
