@@ -30,6 +30,7 @@ None.
 - A card says that a door shuts only if the late neighbor has left it in the last 3 ticks, and nobody is in it now.
 - A dotted glance runs straight from the middle of the watcher's square to a part of the other's body that would have been in view, with both placed as they'd be with the delay. It ends at the body's middle if that's in view, and may graze a corner.
 - The list is ordered by delay, and then by distance. The picture lists the first 6, and the printed list has them all.
+- A label stays inside the picture, points at its neighbor, and covers none of the title, the card or the errand lists. If one on the plan's top or bottom row needs more room for that, the picture grows taller.
 - For the sake of near misses, a show may run a quarter longer than the first way that's found, plus 12 ticks.
 - A show of more than about 1,600 ticks gets a narrower search for near misses, so one of tens of thousands may have few.
 - If the search for a first way outgrows its `--effort`, the command says that it gave up, and not that the scene is impossible.

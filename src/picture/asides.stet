@@ -16,8 +16,11 @@ const shoe: Html = """
   </path>
   """
 
+// `top` and `bottom` are in the stage's units, and may lie beyond the plan.
+data Bubble { top: Int, bottom: Int, drawing: Html }
+
 // A label for someone who's standing still on `tick`. It goes on the side away from the other.
-fn bubble(show: Show, role: Role, tick: Int, words: Str, icon: Html? = none) -> Html {
+fn bubble(show: Show, role: Role, tick: Int, words: Str, icon: Html? = none) -> Bubble {
   plan = show.scene.plan
   (own, other) = (show.pose(role, tick).square, show.pose(role.other(), tick).square)
   is_above = own.y < other.y or (own.y == other.y and role == :first)
@@ -32,20 +35,22 @@ fn bubble(show: Show, role: Role, tick: Int, words: Str, icon: Html? = none) -> 
   // It stays over the stage if it can.
   left = max(min(x - width / 2, plan.width * side - width), 0)
   style = Lettering { size: 15, max_width: words_width, color: black, anchor: :middle }
-  picture: Html = if icon is some(drawing) {
-    "<g transform='translate({left + 20} {middle + 1})'>{drawing}</g>"
+  picture: Html = if icon is some(sketch) {
+    "<g transform='translate({left + 20} {middle + 1})'>{sketch}</g>"
   } else {
     ""
   }
 
-  """
+  drawing: Html = """
     <path d='M{x - 6} {middle + tail}l6 {tail + tail / 2}l6 {-tail - tail / 2}z' fill='{ink.coat(role)}'/>
     <rect x='{left}' y='{middle - 13}' width='{width}' height='26' rx='10' fill='#fffdf6' stroke='{ink.coat(role)}' stroke-width='2'/>
     {picture}{ink.write(words, left + (width + icon_width) / 2, middle + 5, style)}
     """
+
+  Bubble { top: middle - 14, bottom: middle + 14, drawing }
 }
 
-fn label(show: Show, role: Role, tick: Int, doing: Activity) -> Html? {
+fn label(show: Show, role: Role, tick: Int, doing: Activity) -> Bubble? {
   neighbor = show.scene.neighbor(role)
   match doing {
     :starting => bubble(show, role, tick, neighbor.name)
@@ -56,17 +61,32 @@ fn label(show: Show, role: Role, tick: Int, doing: Activity) -> Html? {
   }
 }
 
-pub fn labels(show: Show, reel: Reel, role: Role) -> Html {
-  var parts = List<Html>(), tick = 0
+// Each bubble, with the tick when it comes up and the tick when it's gone.
+fn bubbles(show: Show, role: Role) -> List<(Int, Int, Bubble)> {
+  var found = List<(Int, Int, Bubble)>(), tick = 0
   for run in activity.activities(show, role).chunks_by(doing => doing) {
-    if label(show, role, tick, run[0]) is some(drawing) {
-      parts.push(reel.shown(tick, tick + run.size, drawing))
-    }
-
+    if label(show, role, tick, run[0]) is some(shown) { found.push((tick, tick + run.size, shown)) }
     tick += run.size
   }
 
-  Html.join(parts)
+  found
+}
+
+pub fn labels(show: Show, reel: Reel, role: Role) -> Html {
+  Html.join(bubbles(show, role).map(((start, end, shown)) => reel.shown(start, end, shown.drawing)))
+}
+
+// How far the labels stick out above the plan and below it, in the stage's units.
+pub fn overhang(show: Show) -> (Int, Int) {
+  var above = 0, below = 0
+  for role in Role.all {
+    for (_, _, shown) in bubbles(show, role) {
+      above = max(above, -shown.top)
+      below = max(below, shown.bottom - show.scene.plan.height * side)
+    }
+  }
+
+  (above, below)
 }
 
 // A path from the middle of `eye` to a part of the body on `target` that's in view from there.

@@ -338,7 +338,10 @@ fn Screen.expect_tail(self, bubble: Shape, owner: Square) {
 // The top left and bottom right corners of a rectangle, outside its stroke.
 fn Screen.corners_of(self, shape: Shape) -> (Placement, Placement) {
   edge = @film.number(shape, "stroke-width")
-  start = shape.placement.moved(@film.number(shape, "x") - edge / 2.0, @film.number(shape, "y") - edge / 2.0)
+  start = shape.placement.moved(
+    @film.number(shape, "x") - edge / 2.0,
+    @film.number(shape, "y") - edge / 2.0,
+  )
   (start, start.moved(@film.number(shape, "width") + edge, @film.number(shape, "height") + edge))
 }
 

@@ -20,6 +20,9 @@ const min_stage_height = 300
 const max_stage_height = 620
 const gap = 24
 
+// A label may reach this far into the gap between the stage and the title or the card.
+const label_reach = gap - 4
+
 // Small plans aren't blown up beyond this.
 const max_scale = 1.6
 
@@ -29,11 +32,20 @@ fn stage_scale(plan: Plan) -> F64 {
   min(to_fit, max_scale)
 }
 
-fn stage(show: Show, misses: [NearMiss], reel: Reel, height: Int, has_cones: Bool) -> Html {
+// The room to add above or below a stage of this height, for labels that stick out of the plan by
+// `overhang`. Moving the labels instead would put them over the other neighbor at a meeting.
+fn room_for_labels(plan: Plan, height: Int, overhang: Int) -> Int {
+  scale = stage_scale(plan)
+  spare = (F64(height) - F64(plan.height * side) * scale) / 2.0 + F64(label_reach)
+  lacking = (F64(overhang) * scale - spare).ceil().to_int() else panic("a plan has a size")
+  max(lacking, 0)
+}
+
+fn stage(show: Show, misses: [NearMiss], reel: Reel, y: Int, height: Int, has_cones: Bool) -> Html {
   plan = show.scene.plan
   scale = stage_scale(plan)
   left = F64(margin) + (F64(stage_width) - F64(plan.width * side) * scale) / 2.0
-  top = F64(stage_top) + (F64(height) - F64(plan.height * side) * scale) / 2.0
+  top = F64(y) + (F64(height) - F64(plan.height * side) * scale) / 2.0
   views: List<Html> = if has_cones {
     Role.all.map(role => cones.cone(show, reel, role))
   } else {
@@ -85,7 +97,9 @@ pub fn svg(show: Show, misses: [NearMiss], has_cones: Bool) -> Text {
   stage_height =
     (F64(plan.height * side) * stage_scale(plan)).to_int_clamped(min_stage_height, max_stage_height)
   inner_width = width - 2 * margin
-  cards_top = stage_top + stage_height + gap
+  (above, below) = asides.overhang(show)
+  stage_y = stage_top + room_for_labels(plan, stage_height, above)
+  cards_top = stage_y + stage_height + room_for_labels(plan, stage_height, below) + gap
   timeline_top = cards_top + cards.title_card_height + gap / 2
   calls_top = timeline_top + cards.timeline_height
   height = calls_top + cards.call_list_height(misses) + gap
@@ -98,7 +112,7 @@ pub fn svg(show: Show, misses: [NearMiss], has_cones: Bool) -> Text {
     placed(margin, cards_top, cards.title_cards(show, misses, reel, inner_width)),
     placed(margin, timeline_top, cards.timeline(show, misses, reel, inner_width)),
     placed(margin, calls_top, cards.call_list(show, misses, inner_width)),
-    stage(show, misses, reel, stage_height, has_cones),
+    stage(show, misses, reel, stage_y, stage_height, has_cones),
   ]
 
   picture: Html = """
