@@ -1,4 +1,5 @@
 import /src/stage { part_of, scene_of }
+import ./viewer { Film }
 
 test "a shoelace gets one label for the whole wait, and an errand gets its own" {
   ada = part_of("0,0,east 0,0,east 0,0,east 1,0,east 1,0,east 1,0,east", [4])
@@ -20,4 +21,27 @@ test "the glance goes past a pillar, to the shoulder that would have shown" {
   ada = part_of("1,1,east 2,1,east 3,1,east")
   show = Show.new(scene, ada, part_of("5,3,northwest 4,3,northwest 3,3,west"))
   expect ghost(show, near_miss.find_all(show)[0]).text().contains("M180 140L150 50")
+}
+
+// The widths of the characters from ' ' to '~' in Liberation Serif, as percentages of its size.
+const letter_widths = [
+  25, 34, 41, 50, 50, 84, 78, 19, 34, 34, 50, 57, 25, 34, 25, 28, 50, 50, 50, 50, 50, 50, 50, 50,
+  50, 50, 28, 28, 57, 57, 57, 45, 93, 73, 67, 67, 73, 62, 56, 73, 73, 34, 39, 73, 62, 89, 73, 73,
+  56, 73, 67, 56, 62, 73, 73, 95, 73, 73, 62, 34, 28, 34, 47, 50, 34, 45, 50, 45, 50, 45, 34, 50,
+  50, 28, 28, 50, 28, 78, 50, 50, 50, 50, 34, 39, 28, 50, 50, 73, 50, 50, 45, 48, 21, 48, 55,
+]
+
+fn expect_words_fit(words: Str) {
+  show = Show.new(scene_of(["A#B"]), part_of("0,0,east"), part_of("2,0,west"))
+  film = Film.parse("<g>{bubble(show, :first, 0, words).drawing.xml()}</g>")
+  [_, paper, text] = film.shapes_at(0.0) else panic("a label has a tail, a bubble and words")
+  percent = words.bytes.sum(letter => letter_widths[Int(letter) - 32])
+
+  // The size is rounded to a tenth.
+  expect (film.number(text, "font-size") - 0.05) * F64(percent) / 100.0
+    <= film.number(paper, "width")
+}
+
+test "an errand in capitals stays in its label" {
+  expect_words_fit("WASH MR. WOMBWELL'S WOOLLEN WARM MUFFLER")
 }
