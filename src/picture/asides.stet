@@ -29,12 +29,16 @@ fn bubble(show: Show, role: Role, tick: Int, words: Str, icon: Html? = none) -> 
   tail = if is_above { 9 } else { -9 }
 
   icon_width = if icon is none { 0 } else { 28 }
-  words_width = min(ink.text_width(words, 15), 7 * side)
+  guess = ink.text_width(words, 15)
+  words_width = min(guess, 7 * side)
   width = words_width + icon_width + 16
 
   // It stays over the stage if it can.
   left = max(min(x - width / 2, plan.width * side - width), 0)
-  style = Lettering { size: 15, max_width: words_width, color: black, anchor: :middle }
+
+  // Wide letters may use the padding, and shrink if they'd still run out of the bubble.
+  max_width = min(words_width, guess * (words_width + 16) / max(ink.close_text_width(words, 15), 1))
+  style = Lettering { size: 15, max_width, color: black, anchor: :middle }
   picture: Html = if icon is some(sketch) {
     "<g transform='translate({left + 20} {middle + 1})'>{sketch}</g>"
   } else {

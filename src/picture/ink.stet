@@ -25,8 +25,21 @@ pub fn middle_of(square: Square) -> (Int, Int) {
   (square.x * side + side / 2, square.y * side + side / 2)
 }
 
-// An SVG can't measure its text, so this is a generous guess.
+// An SVG can't measure its text, so this is a guess, which is generous for words in lower case.
 pub fn text_width(text: Str, size: Int) -> Int { unicode.display_width(text) * size * 54 / 100 }
+
+// A closer guess, which allows for capitals and other letters that are wide or narrow.
+pub fn close_text_width(text: Str, size: Int) -> Int {
+  text_width(text, size) + text.bytes.sum(letter => extra_width(letter)) * size / 100
+}
+
+// What to add to the guess for a letter, as a percentage of the size.
+table extra_width(letter: u8) -> Int {
+  'M' or 'W' or 'm' or 'w' or '%' or '&' or '@' => 44
+  'A'..='Z' => 22
+  ' ' or '.' or 'f' or 'i' or 'j' or 'l' or 'r' or 't' => -14
+  else      => 0
+}
 
 pub type Anchor = start | middle | end
 
