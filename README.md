@@ -12,7 +12,7 @@ can. It writes an animated SVG, which any browser plays, and a list of the close
 | `-o FILE` | Saves the SVG and prints the list. Without it, the SVG is printed and the list goes to standard error. |
 | `--cones` | Draws what each neighbor can see. |
 | `--script` | Adds a table of every tick to the list. A square is a column and a row, counted from 1. |
-| `--seed N` | Gives another choreography. The same seed gives the same one. |
+| `--seed N` | May give another choreography, though two seeds can give the same one. The same seed always gives the same one. |
 | `--effort N` | Searches N times as hard, up to 255. That takes N times as long, and a very hard or very long scene can use N times several hundred MB. |
 
 It exits with 1 if it has no choreography, 2 for a bad scene or option, and 3 if it can't write.

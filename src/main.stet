@@ -19,7 +19,7 @@ data Options {
   out: cli.File?,
   cones: Bool,         // draw what each neighbor can see
   script: Bool,        // also list what each neighbor does on every tick
-  seed: Int = 1,       // another number gives another choreography
+  seed: Int = 1,       // another number may give another choreography
   effort: Effort = 1,  // search N times as hard
 }
 
