@@ -52,7 +52,9 @@ degrees. They can walk while looking to the side, but not backward. They see 45 
 of the nose, as far as a wall, a pillar or a shut door. A door is open while someone stands in it.
 
 A near miss is a tick that would have been a sighting if one neighbor had been running 1 to 3 ticks
-late. The film freezes on each, and shows a ghost where the late one would have been.
+late. The film freezes on each, and shows a ghost where the late one would have been, with a dotted
+glance from the watcher to a part of the other that would have been in view. A card says "Only a
+pillar" or "Only a corner" just when taking away one such square would let the watcher see.
 
 ## How sure it is
 
@@ -69,7 +71,9 @@ before anything is written. It's proved that whatever passes that check keeps th
 - Each near miss that's handed to the list or the picture comes before any meeting. With its delay it's a sighting, by its watcher and from its distance, and no shorter delay of either neighbor would be one on that tick. If its gag is that a door shuts, one has. The other gags, the words and the drawing are only tested.
 - The near misses that are found are at least 6 ticks apart, and some are found if the show has any. Which of a cluster is kept is only tested.
 - Ranking them orders them by delay and then by distance, and neither adds nor loses any.
-- With nothing but floor in the rectangle between them, a neighbor sees the other exactly when they're within 45 degrees of the nose, however far away. What a wall, a pillar or a door hides is only tested, and the other proofs take it as given.
+- With nothing but floor in the rectangle between them, a neighbor sees the other exactly when they're within 45 degrees of the nose, however far away. The rest of what a wall, a pillar or a door hides is only tested, and the other proofs take it as given.
+- The line that sight finds leads to the other's body, and between their two squares it enters nothing but floor. The dotted glance is drawn along that line. Drawing it, preferring the body's middle, and not squeezing between two corners that touch are only tested.
+- A square is found to be all that hides a neighbor only if they'd be seen with floor there. That one is found whenever there is one, and which card it makes, are only tested.
 - A plan's tiles and places are on the squares where its rows have them. Finding those rows in the file, and reading the rest of the scene, are only tested.
 - A neighbor is found to have no way to get somewhere only if no choreography of the scene could pass the check. The other reasons for calling a scene impossible are only tested.
 
@@ -78,8 +82,9 @@ The proofs say nothing of a run that crashes or never ends.
 **Only tested.**
 - The search finds a choreography that passes the check, and calls a scene impossible only if it is. That's compared with trying everything on tiny plans.
 - Sight past walls, pillars and doors is compared with a separate slow model, in src/sight_model.tests, on random plans and for every two pillars in a small room.
-- The words are true, except that "Only a pillar" or "Only a corner" may not be all that hides them. For the examples and for random scenes, src/proofreader.tests holds the printed script to the scene, and replays each listed call from it with the delay that's printed.
-- The picture shows the same choreography. For such scenes, src/picture/continuity.tests plays the whole SVG, and compares the building, figures, doors, ghosts, labels, cards and cones with the printout on every tick. It uses a small player of its own, and not a browser.
+- The words are true. For the examples and for random scenes, src/proofreader.tests holds the printed script to the scene, and replays each listed call from it with the delay that's printed. It checks each "Only", or the lack of one, by rubbing out each square of the card's kind in turn.
+- The picture shows the same choreography. For such scenes, src/picture/continuity.tests plays the whole SVG, and compares the building, figures, doors, ghosts, glances, labels, cards and cones with the printout on every tick. It uses a small player of its own, and not a browser.
+- A label points at its neighbor, stays in the picture and covers no other lettering around the stage, in those pictures and on plans of up to 60 by 60 squares. An SVG can't measure its text, so a label's words are only known to fit it for ASCII in Liberation Serif.
 - Random scenes are read as they were meant, and a plan's rows line up as they do in an editor.
 
 The search is a heuristic, so there may be a funnier show than the one that it finds.
