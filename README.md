@@ -72,7 +72,7 @@ before anything is written. It's proved that whatever passes that check keeps th
 - The near misses that are found are at least 6 ticks apart, and some are found if the show has any. Which of a cluster is kept is only tested.
 - Ranking them orders them by delay and then by distance, and neither adds nor loses any.
 - With nothing but floor in the rectangle between them, a neighbor sees the other exactly when they're within 45 degrees of the nose, however far away. The rest of what a wall, a pillar or a door hides is only tested, and the other proofs take it as given.
-- The line that sight finds leads to the other's body, and between their two squares it enters nothing but floor. The dotted glance is drawn along that line. Drawing it, preferring the body's middle, and not squeezing between two corners that touch are only tested.
+- When someone is seen, the line that sight finds enters nothing but floor between their two squares. The dotted glance is drawn along that line. Drawing it, ending it on the body (at its middle, if that's in view) and not squeezing between two corners that touch are only tested.
 - A square is found to be all that hides a neighbor only if they'd be seen with floor there. That one is found whenever there is one, and which card it makes, are only tested.
 - A plan's tiles and places are on the squares where its rows have them. Finding those rows in the file, and reading the rest of the scene, are only tested.
 - A neighbor is found to have no way to get somewhere only if no choreography of the scene could pass the check. The other reasons for calling a scene impossible are only tested.
