@@ -10,20 +10,26 @@ None.
 4. Every near miss on the list really would be a sighting with the delay that it states.
 5. If I ask for a meeting, it's the last tick, after all the errands, and they're face to face.
 6. The picture shows the same choreography that was checked.
-7. I'm only told that my scene is impossible if it is.
+7. I'm only told that my scene is impossible if it is, cues included.
 8. A card says "Only" exactly when one square of the kind that it names is all that keeps the watcher from seeing the other.
 9. A dotted glance never passes through a wall, a pillar or a door that would have been shut.
+10. Every show keeps all of its cues, and the list and the film give their true ticks.
 
 ## Other rules
 - Sight is 45 degrees to each side, at any range. A body fills the middle half of its square each way, and any glimpse of it counts, however thin. The figures are drawn a little wider, so a cone may touch a shoulder's tip.
 - The rules are about ticks. The film glides between them, and a cone may brush the other neighbor on the way.
 - A pillar or a shut door blocks its whole square. A line of sight may graze a corner, but not squeeze between two that touch.
-- A late neighbor waits 1 to 3 ticks at the start, and then plays the same part. A near miss is about its own tick, even if that delay would have given them away sooner.
+- A late neighbor waits 1 to 3 ticks at the start, and then plays the same part. A near miss is about its own tick, even if that delay would have given them away sooner. The other doesn't wait for them, so the delay may break a cue.
 - A meeting is never the first tick, so two who start face to face are refused.
 - An errand begins no sooner than the tick after arriving at its place, and can't be interrupted.
 - A neighbor who has finished stays in the building, and still mustn't see or be seen.
 - Standing still is shown as tying a shoelace, unless it's an errand, a turn of one or two ticks, or the rest at the end of a show with no meeting. Someone tying a shoelace can still see.
-- A wait may be there only for a gag.
+- A wait may be there only for a gag. Either neighbor may wait for a cue, even the one whose errand it names.
+- A cue is read only at the very end of an errand's line. So `look after "Tiddles" at A` has none, and a title that ends like a cue is just a title.
+- Cues that clash, given just the errands' order and lengths, are reported before any other reason for exit 1. One set is listed, in order of line, and it wouldn't clash if any of its cues were left out.
+- Cues that only fail because walking or turning takes time are refused like any other impossible scene. Its "At best" counts only attempts that could still have kept every cue, so it may be 0 errands each.
+- The list's cues are in order of tick, with the scene's first neighbor first on a tie. A scene with no cues has no "Cues" heading.
+- Each cue has its own freeze, as long as a close call's and with no ghost. On a shared tick the close call comes first, then the cues as listed, and then any closing card. A cue's card is up only during its freeze.
 - Near misses fewer than 6 ticks apart count as one, even in a long chain. The funniest is listed, though another may be nearer.
 - For "Only", turning one square of the card's kind into floor has to let the watcher see the other, as both really stand and face. A corner's kind is a wall or the outside, and a bump's watcher is the one on time. Otherwise the card begins "A pillar" or "A corner".
 - A bump with nothing between them reads "They miss each other by a whisker.", and never that someone is looking the other way.
