@@ -286,3 +286,28 @@ test "so it is on a plan with no outer wall" with scenarios {
 
     """)
 }
+
+// Ada is on A and Bert on B, with a wall between them. Her first errand is on line 6.
+fn next_door(ada: [Str], bert: [Str]) -> Text {
+  """
+    plan
+      #####
+      #A#B#
+      #####
+    neighbor Ada at A
+      {ada.join("\n  ")}
+    neighbor Bert at B
+      {bert.join("\n  ")}
+    """
+}
+
+test "a cue has to name just one of the other neighbor's errands" with scenarios {
+  own = next_door(["knock at A"], ["wake up at B", "knock back at B after \"wake up\""])
+  twice = next_door(["knock at A", "knock at A for 5"], ["knock back at B after \"knock\""])
+  with_tool(() => {
+    expect run_command("- -o film.svg", input: own)
+      == failure(2, "line 9: Ada has no errand \"wake up\"")
+    expect run_command("- -o film.svg", input: twice)
+      == failure(2, "line 9: Ada has more than one errand \"knock\"")
+  })
+}

@@ -10,8 +10,15 @@ pub fn Role.other(self) -> Role {
 
 pub type Ticks = i32 where it >= 1
 
+pub type Timing =
+  | after(within: Ticks?)  // It begins later than the other's last tick, by at most `within`.
+  | during                 // Each of its ticks is one of the other's.
+
+// Times an errand by one of the other neighbor's. `named` is an index in their errands.
+pub data Cue { timing: Timing, named: Size, line_number: Int }
+
 // With no `facing`, here and in Neighbor, the choreographer may choose.
-pub data Errand { what: Text, square: Square, ticks: Ticks, facing: Facing? }
+pub data Errand { what: Text, square: Square, ticks: Ticks, facing: Facing?, cue: Cue? = none }
 
 pub data Neighbor { name: Text, start: Square, facing: Facing?, errands: List<Errand> }
 

@@ -1,7 +1,7 @@
 // Reads a scene from the text that README.md describes.
 import ./plan { Plan, Square }
 import ./pose { Facing }
-import ./scene { Errand, Neighbor, Scene, Ticks }
+import ./scene { Cue, Errand, Neighbor, Scene, Ticks, Timing }
 
 const default_title = "Forever Just Missing Each Other"
 const default_errand_ticks: Ticks = 3
@@ -70,6 +70,40 @@ fn read_plan(section: Section) -> Plan {
   Plan.parse(rows) catch e { fail lines[e.row].error(e.message) }
 }
 
+// A line that ends with a cue. `rest` is the line without it, and `quoted` is the errand it names.
+data CuedLine { rest: Line, timing: Timing, quoted: Text }
+
+// Reads from the end, so that the errand's own words can have quotes, "after" and "during".
+fn split_cue(line: Line) -> CuedLine? {
+  (unclosed, some(ending)) = line.text.cut_last('"') else return none
+  (opening, some(quoted)) = unclosed.cut_last('"') else return none
+  keyword = try opening.words().last()
+  timing: Timing = match (keyword, ending.words().list()) {
+    ("after", []) => :after(none)
+    ("after", ["within", number]) => :after(read_ticks(line, number))
+    ("during", []) => :during
+    ("during", ["within", _]) =>
+      fail line.error("'within' goes with 'after', and not with 'during'")
+    else => return none
+  }
+
+  rest = Line { ..line, text: opening.trim_end().trim_suffix(keyword) }
+  CuedLine { rest, timing, quoted: quoted.words().list().join(" ") }
+}
+
+// The cue on an errand's line, which has to name just one of the other neighbor's errands.
+fn read_cue(line: Line, other: Neighbor) -> Cue? {
+  CuedLine { timing, quoted, .. } = try split_cue(line)
+  named = other.errands.find_where(errand => errand.what == quoted)
+    else fail line.error("{other.name} has no errand \"{quoted}\"")
+
+  if other.errands.count(errand => errand.what == quoted) > 1 {
+    fail line.error("{other.name} has more than one errand \"{quoted}\"")
+  }
+
+  Cue { timing, named, line_number: line.number }
+}
+
 // What a line such as "water the fern at F for 4 facing west" says.
 data Phrase { subject: Text, square: Square, ticks: Ticks?, facing: Facing? }
 
@@ -94,6 +128,10 @@ fn read_phrase(line: Line, plan: Plan) -> Phrase {
     }
   }
 
+  if split_cue(line) is not none {
+    fail line.error("only an errand can have a cue, and only one")
+  }
+
   fail line.error("expected a place at the end, as in 'at M' or 'at M for 3 facing north'")
 }
 
@@ -112,6 +150,7 @@ fn read_place(line: Line, word: Str, plan: Plan) -> Square {
   fail line.error("the plan has no place marked {word}")
 }
 
+// It leaves out the cues, which need the other neighbor's errands.
 fn read_neighbor(section: Section, plan: Plan) -> Neighbor {
   start = read_phrase(section.heading, plan)
   if start.subject.is_empty() or start.ticks is not none {
@@ -119,7 +158,7 @@ fn read_neighbor(section: Section, plan: Plan) -> Neighbor {
   }
 
   errands = section.filled_lines().map(line => {
-    phrase = read_phrase(line, plan)
+    phrase = read_phrase(split_cue(line)?.rest else line, plan)
     if phrase.subject.is_empty() { fail line.error("say what the errand is before 'at'") }
     ticks = phrase.ticks else default_errand_ticks
     Errand { what: phrase.subject, square: phrase.square, ticks, facing: phrase.facing }
@@ -166,10 +205,13 @@ pub fn parse(text: Str) -> Scene {
     fail SceneError { line_number: none, message: "a scene needs two neighbors, not {cast.size}" }
   }
 
-  (first, second) = (read_neighbor(cast[0], plan), read_neighbor(cast[1], plan))
+  var first = read_neighbor(cast[0], plan), second = read_neighbor(cast[1], plan)
   if first.name == second.name {
     fail cast[1].heading.error("the neighbors need different names")
   }
+
+  for i, line in cast[0].filled_lines() { first.errands[i].cue = read_cue(line, second) }
+  for i, line in cast[1].filled_lines() { second.errands[i].cue = read_cue(line, first) }
 
   title = find_single(sections, "title").map(section => read_title(section)) else default_title
   meeting = find_single(sections, "meet").map(section => read_meeting(section, plan))

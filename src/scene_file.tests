@@ -41,9 +41,9 @@ test "any scene is read as it was meant" (seed: Int) {
   expect parse(written.text) == written.scene
 }
 
-// The error for the sample with one piece replaced.
-fn error_with(piece: Str, replacement: Str) -> Text {
-  _ = parse(sample.replace(piece, replacement)) catch e {
+// The error for a scene with one piece replaced.
+fn error_with(piece: Str, replacement: Str, scene_text: Str = sample) -> Text {
+  _ = parse(scene_text.replace(piece, replacement)) catch e {
     return if e.line_number is some(number) { "{number}: {e.message}" } else { e.message }
   }
 
@@ -66,6 +66,85 @@ test "says what's wrong, and on which line" {
   expect error_with("meet at M", "meet at M\n  kiss at M").starts_with("14: an indented line")
   expect error_with("  go home", "go home").starts_with("11: expected 'title', 'plan'")
   expect error_with("Wash", "\u{1B}Wash") == "2: this line has a control character"
+}
+
+const plot = """
+  title The Morning after "hum"
+  plan
+    A.M.B
+  neighbor Ada at A
+    leave a note at M
+    look after "Tiddles" at A
+    hum at A
+    hum at A
+    peek at M for 1 facing east during "read the note"
+  neighbor Bert at B
+    read the note at M for 2 after "leave a note" within 4
+  meet at M
+  """
+
+test "reads cues both ways, and takes no other quotes for one" {
+  scene = parse(plot)
+  expect scene.title == "The Morning after \"hum\""
+  expect scene.first.errands[1].what == "look after \"Tiddles\""
+  expect scene.first.errands.count(errand => errand.cue is not none) == 1
+  expect scene.first.errands[4] == Errand {
+    what: "peek",
+    square: Square { x: 2, y: 0 },
+    ticks: 1,
+    facing: :east,
+    cue: Cue { timing: :during, named: 0, line_number: 9 },
+  }
+
+  expect scene.second.errands[0].cue == Cue { timing: :after(4), named: 0, line_number: 11 }
+  expect parse(plot.replace(" within 4", "")).second.errands[0].cue?.timing == :after(none)
+}
+
+test "extra spaces in a cue don't matter" {
+  expect parse(
+    plot.replace("after \"leave a note\" within", " after  \" leave \t a  note \"  within ")
+  ) == parse(plot)
+}
+
+test "an errand with a cue may have quotes of its own" {
+  errand = parse(plot.replace("peek", "cut 6\" after \"lunch\"")).first.errands[4]
+  expect errand.what == "cut 6\" after \"lunch\"" and errand.cue?.timing == :during
+}
+
+test "says what's wrong with a cue, and on which line" {
+  for words in ["Leave a note", "leave a", "", "read the note"] {
+    expect error_with("\"leave a note\"", "\"{words}\"", plot)
+      == "11: Ada has no errand \"{words}\""
+  }
+
+  expect error_with("\"leave a note\"", "\"hum\"", plot)
+    == "11: Ada has more than one errand \"hum\""
+  expect error_with("after \"leave", "during \"leave", plot)
+    == "11: 'within' goes with 'after', and not with 'during'"
+  for number in ["0", "-1", "four", "2147483648"] {
+    expect error_with("within 4", "within {number}", plot)
+      == "11: '{number}' isn't a number of ticks from 1 to 2,147,483,647"
+  }
+
+  expect error_with("within 4", "within 2147483647", plot) == "no error"
+  for (number, line) in [(10, "Bert at B"), (11, "within 4"), (12, "meet at M")] {
+    expect error_with(line, "{line} after \"leave a note\"", plot)
+      == "{number}: only an errand can have a cue, and only one"
+  }
+
+  for cue in [
+    "\"look after \"Tiddles\"\"",
+    "leave a note",
+    "\"leave a note",
+    "\"leave a note\" for 2",
+  ] {
+    expect error_with("\"leave a note\" within 4", cue, plot).starts_with("11: expected a place")
+  }
+}
+
+test "a damaged cue is read or refused, without a panic" (position: u16, replacement: Text) {
+  at = Int(position) % plot.size
+  _ = parse("{plot[..at]}{replacement}{plot[at + 1..]}") catch _ { return }
 }
 
 test "rows that only line up at some width of tab are refused" {
