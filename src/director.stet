@@ -2,6 +2,7 @@
 // neither can do better. That's repeated from several random upsets, and the best take is kept.
 import parallel
 import random
+import ./clash
 import ./draft { Draft }
 import ./itinerary { Itinerary }
 import ./near_miss { Tally }
@@ -86,6 +87,7 @@ fn Director.shoot(self, first: Take, edit rng: random.Rng) -> Take {
 
 // The same scene, seed and budget always give the same show.
 pub fn direct(scene: Scene, seed: Int, budget: Budget) -> Show {
+  clash.refuse_any(scene)
   itineraries = [Itinerary.new(scene, :first), Itinerary.new(scene, :second)]
   first_draft = draft.find(scene, itineraries, budget.draft_nodes)
 

@@ -2,6 +2,7 @@
 import cli
 import io
 import system
+import ./clash { Clash }
 import ./director { Budget }
 import ./draft { NoDraft }
 import ./itinerary { Unreachable }
@@ -61,9 +62,16 @@ fn explain(scene: Scene, failure: NoDraft) -> Text {
   "{verdict}. At best, {progress.join(" and ")}"
 }
 
+fn name_cues(line_numbers: [Int]) -> Text {
+  (earlier, last) = (line_numbers[..line_numbers.size - 1], line_numbers[line_numbers.size - 1])
+  if earlier.is_empty() { return "the cue on line {last}" }
+  "the cues on lines {earlier.map(number => "{number}").join(", ")} and {last}"
+}
+
 fn choreograph(scene: Scene, options: Options) -> Show {
   director.direct(scene, options.seed, Budget.for_effort(u8(options.effort))) catch e {
     message = match e {
+      Clash(found) => "{name_cues(found.line_numbers)} can't be kept"
       Unreachable(lost) => "{lost.name} has no way to get to {lost.goal}"
       NoDraft(failure) => explain(scene, failure)
     }

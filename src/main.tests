@@ -311,3 +311,44 @@ test "a cue has to name just one of the other neighbor's errands" with scenarios
       == failure(2, "line 9: Ada has more than one errand \"knock\"")
   })
 }
+
+test "cues that clash are listed, without those that have no part in it" with scenarios {
+  letters = next_door(
+    ["read his letter at A for 3 after \"write to her\"", "write to him at A for 3"],
+    [
+      "read her letter at B for 3 after \"write to him\"",
+      "write to her at B for 3",
+      "sigh at B for 3 after \"read his letter\"",
+    ],
+  )
+
+  hiding = next_door(["hide at A for 4 during \"search the flat\""], ["search the flat at B for 3"])
+  rally = next_door(
+    ["serve at A", "volley at A after \"return\"", "smash at A"],
+    [
+      "return at B after \"serve\"",
+      "duck at B after \"smash\"",
+      "sulk at B after \"serve\" within 12",
+    ],
+  )
+
+  with_tool(() => {
+    expect run_command("- -o film.svg", input: letters)
+      == failure(1, "the cues on lines 6 and 9 can't be kept")
+    expect run_command("- -o film.svg", input: hiding)
+      == failure(1, "the cue on line 6 can't be kept")
+    expect run_command("-", input: rally)
+      == failure(1, "the cues on lines 7, 10, 11 and 12 can't be kept")
+  })
+}
+
+test "a clash is reported before any other reason" with scenarios {
+  // Ada can't get to her errand, or else she can see Bert from the start.
+  (row, place) = each(("#A#B#", "B"), ("#A.B#", "A"))
+  text = next_door(["hide at {place} for 4 during \"seek\""], ["seek at B"])
+    .replace("#A#B#", row)
+    .replace("Ada at A", "Ada at A facing east")
+  with_tool(() => {
+    expect run_command("-", input: text) == failure(1, "the cue on line 6 can't be kept")
+  })
+}

@@ -41,6 +41,11 @@ test "any scene is read as it was meant" (seed: Int) {
   expect parse(written.text) == written.scene
 }
 
+test "so is any scene with cues" (seed: Int) {
+  written = Sketch.new(seed, 6, 4, max_errands: 5).with_cues(seed, chance: 0.5)
+  expect parse(written.text) == written.scene
+}
+
 // The error for a scene with one piece replaced.
 fn error_with(piece: Str, replacement: Str, scene_text: Str = sample) -> Text {
   _ = parse(scene_text.replace(piece, replacement)) catch e {

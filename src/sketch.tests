@@ -3,7 +3,7 @@
 import random { Rng }
 import ./plan { Plan, Square }
 import ./pose { Facing }
-import ./scene { Errand, Neighbor, Scene, Ticks }
+import ./scene { Cue, Errand, Neighbor, Scene, Ticks, Timing }
 
 pub data Sketch { text: Text, scene: Scene }
 
@@ -38,6 +38,39 @@ pub fn Sketch.new(seed: Int, width: Size, height: Size, max_errands: Size) -> Sk
 
   plan = Plan.parse(rows.map(row => row[..]))
   Sketch { text, scene: Scene { title: "Take {seed}", plan, first, second, meeting } }
+}
+
+// The same scene, in which each errand has this chance of a cue. The cues may clash.
+pub fn Sketch.with_cues(self, seed: Int, chance: F64) -> Sketch {
+  var rng = random.stream(seed, 1), scene = copy @scene
+  var lines = @text.lines().map(line => "{line}")
+  write_cues(edit lines, edit rng, edit scene.first, @scene.second, chance)
+  write_cues(edit lines, edit rng, edit scene.second, @scene.first, chance)
+  Sketch { text: lines.join("\n") + "\n", scene }
+}
+
+fn write_cues(
+  edit lines: List<Text>,
+  edit rng: Rng,
+  edit own: Neighbor,
+  other: Neighbor,
+  chance: F64,
+) {
+  for edit errand in own.errands {
+    if other.errands.is_empty() or not rng.chance(chance) { continue }
+    (named, limit) = (rng.below(other.errands.size), Ticks(1 + rng.below(5)))
+    quoted = "\"{other.errands[named].what}\""
+    (timing, words): (Timing, Text) = match rng.below(4) {
+      0 => (:during, "during {quoted}")
+      1 => (:after(none), "after {quoted}")
+      else => (:after(limit), "after {quoted} within {limit}")
+    }
+
+    at = lines.find_where(line => line.starts_with("  {errand.what} at "))
+      else panic("it's written")
+    lines[at].add(" {words}")
+    errand.cue = Cue { timing, named, line_number: at + 1 }
+  }
 }
 
 fn write_neighbor(
