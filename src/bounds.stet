@@ -84,3 +84,33 @@ pub fn earliest_starts(errands: Int, bounds: [Bound]) -> List<Int> {
     if circle_behind(causes, errand) is some(circle) { fail circle }
   }
 }
+
+// For each errand that `is_wanted`, the least gap to it from each errand that has a chain of bounds
+// to it. It's Johnson's method.
+pub fn least_gaps(bounds: [Bound], is_wanted: [Bool]) -> List<List<Int?>?> {
+  starts = earliest_starts(is_wanted.size, bounds)
+  var leading_to = List.filled(starts.size, List<Bound>())
+  for bound in bounds { leading_to[bound.to].push(bound) }
+
+  List.filled_by(starts.size, errand => {
+    if is_wanted[errand] { gaps_to(errand, leading_to, starts) } else { none }
+  })
+}
+
+// `starts` keeps every bound, so a chain has more time to spare there with each bound that's added.
+// That lets this settle the errands in order of their time to spare.
+fn gaps_to(target: Int, leading_to: [List<Bound>], starts: [Int]) -> List<Int?> {
+  var gaps: List<Int?> = List.filled(starts.size, none)
+  var queue = Heap<(Int, Int)>()
+  queue.push((0, target), (a, b) => a < b)
+  while queue.pop((a, b) => a < b) is some((spare, errand)) {
+    if gaps[errand] is not none { continue }
+    gaps[errand] = starts[target] - starts[errand] - spare
+    for bound in leading_to[errand] {
+      more = starts[errand] - starts[bound.from] - bound.gap
+      queue.push((spare + more, bound.from), (a, b) => a < b)
+    }
+  }
+
+  gaps
+}

@@ -1,5 +1,5 @@
 import ./itinerary { Unreachable }
-import ./scene { Neighbor }
+import ./scene { Errand, Neighbor }
 import ./sketch { Sketch }
 import ./stage { TinyScene, scene_of }
 
@@ -29,8 +29,63 @@ test "a meeting adds one tick, on which they see each other" {
   expect show.ticks() == show.unseen_ticks + 1
 }
 
-// The model tries every pose on every tick. It shares only `sees` with the code.
-data Actor { x: Int, y: Int, facing: Facing, work_done: Int }
+test "whoever's errand is named waits, if the other has far to come" {
+  show = drafted(
+    scene_of(["A#B{".".repeat(300)}M"], ada: ["ring at A"], bert: [
+      "answer at M after \"ring\" within 2",
+    ]),
+    max_nodes: 5000,
+  )
+
+  expect (show.first.errand_starts, show.second.errand_starts) == ([298], [302])
+}
+
+test "cues that run both ways are kept as early as they can be" {
+  ada = [
+    "ring at A",
+    "call out at A after \"stir\" within 1",
+    "grumble at A after \"answer\" within 1",
+  ]
+  bert = ["fetch a coat at M", "stir at M after \"ring\" within 1", "answer at M"]
+  show = drafted(scene_of(["A#B{".".repeat(300)}M"], ada, bert), max_nodes: 5000)
+  expect (show.first.errand_starts, show.second.errand_starts) == ([302, 308, 311], [302, 305, 308])
+}
+
+test "a long countdown leaves time for an about-face between two errands" {
+  rows = ["A.......#B{".".repeat(150)}M{".".repeat(150)}N"] + List.filled(7, "........")
+  show = drafted(
+    scene_of(rows.map(row => row[..]), ada: ["ring at A"], bert: [
+      "look up at M facing north",
+      "look down at M facing south",
+      "answer at N after \"ring\" within 200",
+    ]),
+    max_nodes: 10_000,
+  )
+
+  expect (show.first.errand_starts, show.second.errand_starts) == ([108], [152, 156, 310])
+}
+
+test "a cue that leaves no time for a walk makes a scene impossible, however large" {
+  rows =
+    ["A{".".repeat(30)}#B{".".repeat(30)}M"] + List.filled(30, "{".".repeat(31)}#{".".repeat(32)}")
+  bert = ["wake at B after \"ring\"", "answer at M after \"ring\" within 34"]
+  expect drafted(
+    scene_of(rows.map(row => row[..]), ["ring at A"], bert),
+    max_nodes: 100,
+  ) fails NoDraft { is_impossible: true, errands_done: some(_) }
+}
+
+test "the longest within doesn't keep the search from finding that there's no way" {
+  bert = ["call at A after \"ring\" within 2147483647"]
+  expect drafted(scene_of(["A.......B"], ["ring at A", "call at B"], bert)) fails NoDraft {
+    is_impossible: true,
+    ..,
+  }
+}
+
+// The model tries every pose on every tick. It shares only `sees` with the code. `ticks_since` has
+// how long ago each errand's last tick was, while the other neighbor may need to know.
+data Actor { x: Int, y: Int, facing: Facing, work_done: Int, ticks_since: [Int; 3] = [0; 3] }
 
 fn Actor.pose(self) -> Pose { Pose { square: Square { x: @x, y: @y }, facing: @facing } }
 
@@ -60,6 +115,57 @@ fn Actor.choices(self, plan: Plan, neighbor: Neighbor) -> List<Actor> {
   choices
 }
 
+fn work_before(errands: [Errand], index: Int) -> Int {
+  errands[..index].sum(errand => Int(errand.ticks))
+}
+
+// Whether the tick that led to `next` was spent on this errand.
+fn Actor.works_on(self, next: Actor, errands: [Errand], index: Int) -> Bool {
+  next.work_done > @work_done
+    and work_before(errands, index) <= @work_done < work_before(errands, index + 1)
+}
+
+// Whether one neighbor's move keeps their cues, given the other's on the same tick.
+fn keeps_cues(
+  own: [Errand],
+  move: (Actor, Actor),
+  others: [Errand],
+  other_move: (Actor, Actor),
+) -> Bool {
+  for index, errand in own {
+    cue = errand.cue else continue
+    if not move.0.works_on(move.1, own, index) { continue }
+    has_begun = move.0.work_done > work_before(own, index)
+    is_over = other_move.0.work_done >= work_before(others, cue.named + 1)
+    is_kept = match cue.timing {
+      :during => other_move.0.works_on(other_move.1, others, cue.named)
+      :after(none) => is_over
+      :after(some(limit)) => has_begun or (is_over and other_move.0.ticks_since[cue.named] < limit)
+    }
+
+    if not is_kept { return false }
+  }
+
+  true
+}
+
+// Counts a tick for each errand that was already over. The count stops at the longest `within`
+// that's still to be kept, so that there's an end to the actors to try.
+fn Actor.aged(self, before: Actor, own: [Errand], other: Actor, others: [Errand]) -> Actor {
+  var ticks_since = [0; 3]
+  for index, errand in others {
+    if errand.cue is some(cue)
+        and cue.timing is :after(some(limit))
+        and other.work_done <= work_before(others, index)
+        and before.work_done >= work_before(own, cue.named + 1) {
+      ticks_since[cue.named] =
+        max(ticks_since[cue.named], min(before.ticks_since[cue.named] + 1, limit))
+    }
+  }
+
+  Actor { ..self, ticks_since }
+}
+
 fn model_starts(neighbor: Neighbor) -> List<Actor> {
   Facing.all
     .filter(facing => (neighbor.facing else facing) == facing)
@@ -87,7 +193,13 @@ fn model_is_possible(scene: Scene) -> Bool {
           return true
         }
 
-        if visited.add((c, d)) { pending.push((c, d)) }
+        (hers, his) = (scene.first.errands, scene.second.errands)
+        if not keeps_cues(hers, (a, c), his, (b, d)) or not keeps_cues(his, (b, d), hers, (a, c)) {
+          continue
+        }
+
+        next = (c.aged(a, hers, d, his), d.aged(b, his, c, hers))
+        if visited.add(next) { pending.push(next) }
       }
     }
   }
@@ -114,6 +226,14 @@ test "so is one with any errands, facings and meeting place" (seed: Int, is_corr
   set_time_limit(120s)
   (width, height) = if is_corridor { (1, 6) } else { (2, 3) }
   expect_true_verdict(Sketch.new(seed, width, height, max_errands: 2).scene)
+}
+
+test "and so is one with cues" (seed: Int, is_corridor: Bool) {
+  set_time_limit(120s)
+  (width, height) = if is_corridor { (1, 5) } else { (2, 2) }
+  expect_true_verdict(
+    Sketch.new(seed, width, height, max_errands: 3).with_cues(seed, chance: 0.5).scene
+  )
 }
 
 test "they're said to be in view from the start only if no way of facing would help" (seed: Int) {

@@ -116,6 +116,9 @@ pub fn Itinerary.ticks_left(self, spot: Spot) -> Int {
   if @is_done(spot) { max(distance - 2, 0) } else { distance + leg.ticks_after - spot.ticks_worked }
 }
 
+// The same, from just before the first tick of this errand.
+pub fn Itinerary.ticks_from_errand(self, index: Int) -> Int { @legs[index].ticks_after }
+
 // Visits each spot that can follow this one, with the ways that the neighbor may face on it.
 pub fn Itinerary.each_move(self, spot: Spot, visit: fn(Spot, Facings)) {
   if @neighbor.errands.get(spot.errands_done) is some(errand) and errand.square == spot.square {

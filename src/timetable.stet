@@ -1,0 +1,146 @@
+// Looks ahead from a moment of a draft, to see whether the cues can still be kept and how long
+// they'll make the neighbors wait. It allows for the walks, but not for keeping out of sight.
+//
+// Without it, a search would begin an errand as soon as it could, and only learn hundreds of ticks
+// later that the other neighbor can't arrive in time.
+import ./bounds { Bound, errand_number }
+import ./itinerary { Itinerary, Spot }
+import ./scene { Role, Scene }
+
+// The first tick of the errand with this number.
+pub data Start { errand: Int, tick: Int }
+
+// The errands that have begun, and are named by a `within` whose own errand hasn't. They're in
+// order of number. The rest of the past that matters to the cues can be told from the neighbors'
+// spots.
+pub type Countdowns = Frozen<List<Start>>
+
+// `waiting` is the least that the cues will hold up the ends of both neighbors' errands, together.
+pub data Outlook { countdowns: Countdowns, waiting: Int }
+
+pub type Timetable {
+  scene: read Scene,
+  itineraries: [Itinerary],
+  // For each errand that's last or has a part in a cue, how long after each other errand it has to
+  // begin at least.
+  gaps_to: List<List<Int?>?>,
+  // For each errand, the last one that has to begin `within` some ticks of it.
+  last_follower: List<Int?>,
+}
+
+// The least time from the start of each errand to the start of the same neighbor's next.
+fn walks(scene: Scene, role: Role, itinerary: Itinerary) -> List<Bound> {
+  errands = scene.neighbor(role).errands
+  var found = List<Bound>()
+  for index in 1..errands.size {
+    (before, errand) = (errands[index - 1], errands[index])
+    has_about_face = before.square == errand.square
+      and before.facing is some(from)
+      and errand.facing is some(to)
+      and not from.can_turn_to(to)
+
+    gap = itinerary.ticks_from_errand(index - 1) - itinerary.ticks_from_errand(index)
+    number = errand_number(scene, role, index)
+    found.push(Bound {
+      from: number - 1,
+      to: number,
+      gap: gap + if has_about_face { 1 } else { 0 },
+    })
+  }
+
+  found
+}
+
+// It fails if the walks leave no way to keep the cues.
+pub fn Timetable.new(scene: Scene, itineraries: [Itinerary; 2]) -> Timetable {
+  all = Role.all.flat_map(role => walks(scene, role, itineraries[Int(role)]))
+    + bounds.of_scene(scene)
+  count = bounds.errand_count(scene)
+  var is_watched = List.filled(count, false)
+  var last_follower: List<Int?> = List.filled(count, none)
+  for role in Role.all {
+    errands = scene.neighbor(role).errands
+    for index, errand in errands {
+      own = errand_number(scene, role, index)
+      if index == errands.size - 1 { is_watched[own] = true }
+      cue = errand.cue else continue
+      named = errand_number(scene, role.other(), cue.named)
+      is_watched[own] = true
+      is_watched[named] = true
+      if cue.timing is :after(some(_)) { last_follower[named] = own }
+    }
+  }
+
+  Timetable { scene, itineraries, gaps_to: bounds.least_gaps(all, is_watched), last_follower }
+}
+
+// The errand that a neighbor works on in this tick, or else the next, at the soonest it can begin.
+fn Timetable.current(self, role: Role, from: Spot, to: Spot, tick: Int) -> Start? {
+  itinerary = @itineraries[Int(role)]
+  if itinerary.is_done(from) { return none }
+
+  errand = errand_number(@scene, role, from.errands_done)
+  if from.works_toward(to) { return Start { errand, tick: tick - from.ticks_worked } }
+  walk = itinerary.ticks_left(to) - itinerary.ticks_from_errand(to.errands_done)
+  Start { errand, tick: tick + walk + 1 }
+}
+
+// The soonest that the `current` errands let a watched errand begin, if they have any say.
+fn Timetable.soonest(self, current: [Start?; 2], errand: Int) -> Int? {
+  gaps = try @gaps_to[errand]
+  var latest: Int? = none
+  for source in current {
+    if source is some(start) and gaps[start.errand] is some(gap) {
+      latest = max(start.tick + gap, latest else Int.min_value())
+    }
+  }
+
+  latest
+}
+
+fn Timetable.is_too_soon(self, current: [Start?; 2], begun: Start) -> Bool {
+  @soonest(current, begun.errand) is some(tick) and begun.tick < tick
+}
+
+// The outlook on `tick`, when the neighbors go `from` two spots `to` two more. It's none if that
+// breaks a cue, or is sure to later.
+pub fn Timetable.outlook(
+  self,
+  before: Countdowns,
+  from: [Spot; 2],
+  to: [Spot; 2],
+  tick: Int,
+) -> Outlook? {
+  current = [@current(:first, from[0], to[0], tick), @current(:second, from[1], to[1], tick)]
+  if before.any(begun => @is_too_soon(current, begun)) { return none }
+
+  var begun_now = List<Start>(), waiting = 0
+  for at, role in Role.all {
+    start = current[at] else continue
+    if from[at].works_toward(to[at]) {
+      if @is_too_soon(current, start) { return none }
+      if start.tick == tick { begun_now.push(start) }
+    }
+
+    (itinerary, last) = (@itineraries[at], @scene.neighbor(role).errands.size - 1)
+    last_start = @soonest(current, errand_number(@scene, role, last)) else panic("it's to come")
+    waiting += last_start
+      + itinerary.ticks_from_errand(last)
+      - (tick + 1 + itinerary.ticks_left(to[at]))
+  }
+
+  Outlook { countdowns: @countdowns_after(before, begun_now), waiting }
+}
+
+fn Timetable.countdowns_after(self, before: Countdowns, begun_now: [Start]) -> Countdowns {
+  if begun_now.is_empty() { return before }
+
+  running = [before.value[..], begun_now].flat_map(starts => {
+    starts.filter(start => {
+      @last_follower[start.errand] is some(follower)
+        and not begun_now.any(now => now.errand == follower)
+    })
+  })
+
+  Frozen.of(running.sorted_by(start => start.errand))
+}
