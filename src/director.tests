@@ -1,9 +1,12 @@
 import ./activity
+import ./clash { Clash }
 import ./draft { NoDraft }
 import ./itinerary { Unreachable }
 import ./pose { Pose }
+import ./scene { Errand }
 import ./scene_file
 import ./sight
+import ./sketch { Sketch }
 import ./stage { TinyScene, scene_of }
 
 const small_budget = Budget { draft_nodes: 100_000, takes: 2, upsets_per_take: 1, width: 200 }
@@ -69,4 +72,45 @@ test "any scene that can be played is, however narrow the search" (
   }
 
   expect_true_near_misses(show)
+}
+
+test "wash day keeps its near misses when Bert has to follow Ada to the post" {
+  cued = wash_day.replace("north\n  feed", "north after \"check the post\" within 4\n  feed")
+  show = direct(scene_file.parse(cued), each(1, 2, 3), small_budget)
+  expect 1 <= show.second.errand_starts[2] - (show.first.errand_starts[0] + 2) <= 4
+  expect near_miss.find_all(show).count(miss => miss.delay == 1) >= 10
+  expect_true_near_misses(show)
+}
+
+test "any scene with cues that can be played is, however narrow the search" (seed: Int, width: u8) {
+  scene = Sketch.new(seed, 4, 3, max_errands: 3).with_cues(seed, chance: 0.4).scene
+  show = direct(scene, seed, Budget { ..small_budget, width }) catch e {
+    expect e is Clash(_) | Unreachable(_) | NoDraft(NoDraft { is_impossible: true, .. })
+    return
+  }
+
+  expect_true_near_misses(show)
+}
+
+test "neighbors who are walled apart, with nowhere to go, play any cues that don't clash" (
+  seed: Int,
+) {
+  written = Sketch.new(seed, 2, 2, max_errands: 5).with_cues(seed, chance: 0.4).scene
+  var scene = scene_of(["A#B"])
+  scene.first.errands = written.first.errands.map(errand => Errand {
+    ..errand,
+    square: scene.first.start,
+    facing: none,
+  })
+
+  scene.second.errands = written.second.errands.map(errand => Errand {
+    ..errand,
+    square: scene.second.start,
+    facing: none,
+  })
+
+  _ = direct(scene, seed, small_budget) catch e {
+    expect e is Clash(_)
+    return
+  }
 }

@@ -48,8 +48,11 @@ fn read_scene(path: Path?) -> Scene {
 
 fn explain(scene: Scene, failure: NoDraft) -> Text {
   errands_done = failure.errands_done else return "one neighbor can see the other from the start"
+  has_cues =
+    Role.all.any(role => scene.neighbor(role).errands.any(errand => errand.cue is not none))
+  remedy = if has_cues { "loosening a cue, or another door" } else { "another door" }
   verdict = if failure.is_impossible {
-    "there's no way to play this scene unseen. Try another door, a pillar or an alcove"
+    "there's no way to play this scene unseen. Try {remedy}, a pillar or an alcove"
   } else {
     "the search gave up, though there may be a way. Try a higher --effort"
   }

@@ -352,3 +352,31 @@ test "a clash is reported before any other reason" with scenarios {
     expect run_command("-", input: text) == failure(1, "the cue on line 6 can't be kept")
   })
 }
+
+test "a scene with cues that can't be played unseen suggests loosening one" with scenarios {
+  note = """
+    plan
+      #######
+      #A.M.B#
+      #.....#
+      #######
+    neighbor Ada at A facing north
+      leave a note at M for 1
+    neighbor Bert at B facing north
+      read the note at M for 1 after "leave a note" within 1
+    """
+
+  // To be in time, Bert would have to be on Ada's square while she writes. So she never begins.
+  with_tool(() => {
+    expect run_command("- -o film.svg", input: note) == failure(
+      1,
+      "there's no way to play this scene unseen. Try loosening a cue, or another door, a pillar or an alcove. "
+        + "At best, Ada finished 0 of 1 errand and Bert finished 0 of 1 errand",
+    )
+
+    expect run_command("-", input: note.replace("A facing north", "A facing east"))
+      == failure(1, "one neighbor can see the other from the start")
+    expect run_command("-", input: note.replace("#.....#", "#######").replace("A.M", "A#M"))
+      == failure(1, "Ada has no way to get to 'leave a note'")
+  })
+}

@@ -2,8 +2,9 @@
 //
 // With the other's route fixed, every sighting and near miss can be foreseen. So this goes forward
 // a tick at a time, keeping the best way to have reached each spot and facing.
+import ./bounds
 import ./draft { Draft }
-import ./itinerary { Itinerary, Spot, Step }
+import ./itinerary { Itinerary, Spot, Step, to_part }
 import ./meeting
 import ./near_miss { Recent, Tally }
 import ./plan { Plan, Square }
@@ -50,10 +51,42 @@ fn Hazards.on(edit self, plan: Plan, square: Square) -> [Facings; near_miss.max_
   exposed
 }
 
+// What the cues and the brief leave open for one of the neighbor's errands, or for what follows
+// them. It can begin from `first_tick` on. Until it's over, a route has to be in time to end by
+// `last_tick` if it never waited again, or else it would be late for this errand or one to come.
+data Window { first_tick: Int, last_tick: Int }
+
+// An index in the result is a number of errands done.
+fn windows(scene: Scene, itinerary: Itinerary, other: [Step], brief: Brief) -> List<Window> {
+  (errands, other_starts) = (scene.neighbor(brief.role).errands.size, to_part(other).errand_starts)
+  own_first = bounds.errand_number(scene, brief.role, 0)
+  other_first = bounds.errand_number(scene, brief.role.other(), 0)
+  var found = List.filled(errands + 1, Window { first_tick: 0, last_tick: brief.last_tick })
+  for bound in bounds.of_scene(scene) {
+    if bound.cue_line is none { continue }
+    if own_first <= bound.to < own_first + errands {
+      edit window = found[bound.to - own_first]
+      window.first_tick = max(window.first_tick, other_starts[bound.from - other_first] + bound.gap)
+    } else {
+      index = bound.from - own_first
+      latest_start = other_starts[bound.to - other_first] - bound.gap
+      found[index].last_tick =
+        min(found[index].last_tick, latest_start - 1 + itinerary.ticks_from_errand(index))
+    }
+  }
+
+  for index in reverse 0..errands {
+    found[index].last_tick = min(found[index].last_tick, found[index + 1].last_tick)
+  }
+
+  found
+}
+
 type Search {
   scene: read Scene,
   itinerary: read Itinerary,
   brief: read Brief,
+  windows: List<Window>,
   // For each tick, the step and the parent of each lead.
   trail: List<List<(Step, Int)>>,
 }
@@ -80,8 +113,10 @@ fn Search.advance(self, leads: [Lead], edit hazards: Hazards) -> List<Lead> {
     from = lead.step
     is_near = past.any(step => hazards.on(plan, step.spot.square)[0].has(step.facing))
     turnable = Facings.allowed_by(from.facing).after_turn()
+    window = @windows[from.spot.errands_done]
     @itinerary.each_move(from.spot, (spot, facings) => {
-      if hazards.tick + @itinerary.ticks_left(spot) > @brief.last_tick { return }
+      if hazards.tick + @itinerary.ticks_left(spot) > window.last_tick { return }
+      if hazards.tick < window.first_tick and from.spot.works_toward(spot) { return }
       if show.trade_places(
         from.spot.square,
         spot.square,
@@ -188,7 +223,14 @@ pub fn reroute(scene: Scene, itinerary: Itinerary, current: Draft, brief: Brief)
     })
   }
 
-  var search = Search { scene, itinerary, brief, trail: [] }
+  var search = Search {
+    scene,
+    itinerary,
+    brief,
+    windows: windows(scene, itinerary, other, brief),
+    trail: [],
+  }
+
   var best: Ending? = none
   for tick in 0..=brief.last_tick {
     if tick > 0 {

@@ -1,3 +1,4 @@
+import ./sketch { Sketch }
 import ./stage { TinyScene, scene_of }
 
 fn itineraries_of(scene: Scene) -> [Itinerary; 2] {
@@ -22,7 +23,14 @@ test "a new route keeps every rule, and is always found given the width" (
   tiny: TinyScene,
   role: Role,
 ) {
-  scene = tiny.scene()
+  expect_new_route(tiny.scene(), role)
+}
+
+test "so it is with cues, whichever of them has them" (seed: Int, role: Role) {
+  expect_new_route(Sketch.new(seed, 4, 3, max_errands: 3).with_cues(seed, chance: 0.4).scene, role)
+}
+
+fn expect_new_route(scene: Scene, role: Role) {
   itineraries = itineraries_of(scene) catch _ { return }
   first = draft.find(scene, itineraries, 100_000) catch _ { return }
   brief = Brief { role, last_tick: first.routes[0].size + 5, width: 1_000 }

@@ -13,6 +13,7 @@ pub type Breach =
   | wrong_start
   | bad_step
   | errand_undone
+  | cue_missed
   | seen
   | collision
   | no_meeting
@@ -75,6 +76,30 @@ spec fn is_done(errand: Errand, poses: [Pose], start: Int, end: Int) -> Bool {
     }
 }
 
+// An errand that begins on `start` keeps any cue that it has, given the other neighbor's errands
+// and their first ticks.
+pub spec fn keeps_cue(errand: Errand, start: Int, others: [Errand], other_starts: [Int]) -> Bool {
+  cue = errand.cue else return true
+  named = others.get(cue.named) else return false
+  named_first = other_starts.get(cue.named) else return false
+  named_last = named_first + named.ticks - 1
+  match cue.timing {
+    :after(none) => start > named_last
+    :after(some(limit)) => 1 <= start - named_last <= limit
+    :during => named_first <= start and start + errand.ticks - 1 <= named_last
+  }
+}
+
+pub spec fn keeps_cues(
+  errands: [Errand],
+  starts: [Int],
+  others: [Errand],
+  other_starts: [Int],
+) -> Bool {
+  starts.size == errands.size
+    and every i in 0..errands.size { keeps_cue(errands[i], starts[i], others, other_starts) }
+}
+
 pub type Show {
   pub readonly scene: Scene,
   pub readonly first: Part,
@@ -90,6 +115,12 @@ pub type Show {
   claim moves_naturally(@first.poses) and moves_naturally(@second.poses)
   claim runs_errands(@scene.first.errands, @first, @unseen_ticks)
   claim runs_errands(@scene.second.errands, @second, @unseen_ticks)
+  claim keeps_cues(
+    @scene.first.errands, @first.errand_starts, @scene.second.errands, @second.errand_starts,
+  )
+  claim keeps_cues(
+    @scene.second.errands, @second.errand_starts, @scene.first.errands, @first.errand_starts,
+  )
 
   // Neither sees the other before the meeting.
   claim every tick in 0..@unseen_ticks {
@@ -125,6 +156,8 @@ pub fn Show.new(take scene: Scene, take first: Part, take second: Part) -> Show 
   check_walk(scene.plan, scene.second, second.poses)
   check_errands(scene.first.errands, first, unseen_ticks)
   check_errands(scene.second.errands, second, unseen_ticks)
+  check_cues(scene.first.errands, first.errand_starts, scene.second.errands, second.errand_starts)
+  check_cues(scene.second.errands, second.errand_starts, scene.first.errands, first.errand_starts)
   for tick in 0..unseen_ticks {
     if sight.is_sighting(scene.plan, first.poses[tick], second.poses[tick]) { fail Breach.seen }
   }
@@ -203,6 +236,24 @@ fn check_errand(errand: Errand, poses: [Pose], start: Int, end: Size) {
         or (errand.facing is some(facing) and facing != poses[tick].facing) {
       fail Breach.errand_undone
     }
+  }
+}
+
+fn check_cues(errands: [Errand], starts: [Int], others: [Errand], other_starts: [Int]) {
+  require starts.size == errands.size and other_starts.size == others.size
+  claim if succeeds { keeps_cues(errands, starts, others, other_starts) }
+
+  for i, errand in errands {
+    cue = errand.cue else continue
+    named = others.get(cue.named) else fail Breach.cue_missed
+    since_start = starts[i] - other_starts[cue.named]
+    is_kept = match cue.timing {
+      :after(none) => since_start >= named.ticks
+      :after(some(limit)) => 0 <= since_start - named.ticks < limit
+      :during => 0 <= since_start <= named.ticks - errand.ticks
+    }
+
+    if not is_kept { fail Breach.cue_missed }
   }
 }
 

@@ -71,3 +71,27 @@ test "it's no meeting to see each other across a room, over a corner or with a s
     part_of(bert),
   ) fails :no_meeting
 }
+
+// The ticks on which an errand of 2 ticks may begin, with this cue on one that has ticks 4 to 7.
+fn starts_that_keep(cue: Str, is_adas: Bool) -> List<Int> {
+  (cued, named) = ("nod at X for 2 {cue}", "sing at X for 4")
+  (hers, his) = if is_adas { (cued[..], named) } else { (named, cued[..]) }
+  scene = scene_of(["A#B"], ada: [hers.replace("X", "A")], bert: [his.replace("X", "B")])
+  List.filled_by(12, tick => tick + 1).filter(start => {
+    ada = part_of("0,0,west ".repeat(14), [if is_adas { start } else { 4 }])
+    bert = part_of("2,0,east ".repeat(14), [if is_adas { 4 } else { start }])
+    _ = Show.new(scene, ada, bert) catch breach {
+      expect breach == :cue_missed
+      return false
+    }
+
+    true
+  })
+}
+
+test "refuses a cue of either neighbor that's missed by so much as a tick" {
+  is_adas = each(true, false)
+  expect starts_that_keep("after \"sing\"", is_adas) == [8, 9, 10, 11, 12]
+  expect starts_that_keep("after \"sing\" within 3", is_adas) == [8, 9, 10]
+  expect starts_that_keep("during \"sing\"", is_adas) == [4, 5, 6]
+}
