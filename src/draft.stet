@@ -11,7 +11,7 @@ import ./pose { Facing, Facings, Pose }
 import ./scene { Scene }
 import ./show { Show }
 import ./sight
-import ./timetable { Outlook, Timetable }
+import ./timetable { Countdowns, Timetable }
 
 // A route for each neighbor, by role. They have the same length, and stop short of any meeting.
 pub data Draft { routes: [List<Step>; 2] }
@@ -38,14 +38,14 @@ pub data NoDraft { is_impossible: Bool, errands_done: [Int; 2]? }
 // One neighbor's half of a node.
 data Stance { spot: Spot, facings: Facings }
 
-data Node { stances: [Stance; 2], tick: Int, parent: Int?, outlook: Outlook }
+data Node { stances: [Stance; 2], tick: Int, parent: Int?, countdowns: Countdowns }
 
 fn spots_of(stances: [Stance; 2]) -> [Spot; 2] { [stances[0].spot, stances[1].spot] }
 
 type Search {
   nodes: List<Node> = [],
   // Each item is a priority and an index in `nodes`.
-  queue: Heap<((Int, Int), Int)> = Heap(),
+  queue: Heap<(Int, Int)> = Heap(),
   // For two spots, a bit for each pair of facings that some node already has.
   reached: Map<(Spot, Spot), u64> = Map(),
   // In place of that, for two spots on which a `within` is counting down, the nodes that have them.
@@ -86,7 +86,7 @@ fn facing_pairs(first: Facings, second: Facings) -> u64 {
 
 // Whether every `within` has at least as long to run as in `other`, which has the same spots.
 fn Node.has_as_much_time_as(self, other: Node) -> Bool {
-  (own, others) = (@outlook.countdowns, other.outlook.countdowns)
+  (own, others) = (@countdowns, other.countdowns)
   every i in 0..own.size { @tick - own[i].tick <= other.tick - others[i].tick }
 }
 
@@ -94,7 +94,7 @@ fn Node.has_as_much_time_as(self, other: Node) -> Bool {
 // spots with as much time. If so, they count as reached from now on.
 fn Search.reach(edit self, node: Node, pairs: u64) -> Bool {
   spots = (node.stances[0].spot, node.stances[1].spot)
-  if node.outlook.countdowns.is_empty() {
+  if node.countdowns.is_empty() {
     edit reached = @reached.get_or_insert(spots, 0)
     is_new = (pairs & ~reached) != 0
     reached |= pairs
@@ -121,11 +121,9 @@ fn Search.offer(edit self, plan: Plan, itineraries: [Itinerary; 2], node: Node) 
   pairs = facing_pairs(first.facings, second.facings)
   if pairs == 0 or not @reach(node, pairs) { return }
 
-  // Progress counts for more than time, since any way at all will do. On a tie, someone who has to
-  // wait anyway gets the walking done first.
-  waiting = node.outlook.waiting
+  // Progress counts for more than time, since any way at all will do.
   ticks_left = itineraries[0].ticks_left(first.spot) + itineraries[1].ticks_left(second.spot)
-  @queue.push(((2 * (ticks_left + waiting) + node.tick, -waiting), @nodes.size), (a, b) => a < b)
+  @queue.push((2 * ticks_left + node.tick, @nodes.size), (a, b) => a < b)
   @nodes.push(Node { ..node, stances: [first, second] })
 }
 
@@ -173,14 +171,8 @@ fn Search.failure(self, is_impossible: Bool) -> NoDraft {
 pub fn find(scene: Scene, itineraries: [Itinerary; 2], max_nodes: Int) -> Draft {
   var search = Search {}
   starts = [starting_stance(itineraries[0]), starting_stance(itineraries[1])]
-  at_first = Outlook { countdowns: Frozen.of([]), waiting: 0 }
-  search.offer(scene.plan, itineraries, Node {
-    stances: starts,
-    tick: 0,
-    parent: none,
-    outlook: at_first,
-  })
-
+  start = Node { stances: starts, tick: 0, parent: none, countdowns: Frozen.of([]) }
+  search.offer(scene.plan, itineraries, start)
   timetable = Timetable.new(scene, itineraries) catch _ { fail search.failure(is_impossible: true) }
 
   while search.queue.pop((a, b) => a < b) is some((_, index)) {
@@ -202,13 +194,13 @@ pub fn find(scene: Scene, itineraries: [Itinerary; 2], max_nodes: Int) -> Draft 
         }
 
         (stances, tick) = ([first, second], node.tick + 1)
-        outlook = timetable.outlook(
-          node.outlook.countdowns,
+        countdowns = timetable.advance(
+          node.countdowns,
           spots_of(node.stances),
           spots_of(stances),
           tick,
         ) else continue
-        search.offer(scene.plan, itineraries, Node { stances, tick, parent: index, outlook })
+        search.offer(scene.plan, itineraries, Node { stances, tick, parent: index, countdowns })
       }
     }
   }

@@ -1,5 +1,5 @@
-// Looks ahead from a moment of a draft, to see whether the cues can still be kept and how long
-// they'll make the neighbors wait. It allows for the walks, but not for keeping out of sight.
+// Looks ahead from a moment of a draft, to see whether the cues can still be kept. It allows for
+// the walks, but not for keeping out of sight.
 //
 // Without it, a search would begin an errand as soon as it could, and only learn hundreds of ticks
 // later that the other neighbor can't arrive in time.
@@ -15,14 +15,10 @@ pub data Start { errand: Int, tick: Int }
 // spots.
 pub type Countdowns = Frozen<List<Start>>
 
-// `waiting` is the least that the cues will hold up the ends of both neighbors' errands, together.
-pub data Outlook { countdowns: Countdowns, waiting: Int }
-
 pub type Timetable {
   scene: read Scene,
   itineraries: [Itinerary],
-  // For each errand that's last or has a part in a cue, how long after each other errand it has to
-  // begin at least.
+  // For each errand that has a part in a cue, how long after each other errand it has to begin.
   gaps_to: List<List<Int?>?>,
   // For each errand, the last one that has to begin `within` some ticks of it.
   last_follower: List<Int?>,
@@ -59,11 +55,9 @@ pub fn Timetable.new(scene: Scene, itineraries: [Itinerary; 2]) -> Timetable {
   var is_watched = List.filled(count, false)
   var last_follower: List<Int?> = List.filled(count, none)
   for role in Role.all {
-    errands = scene.neighbor(role).errands
-    for index, errand in errands {
-      own = errand_number(scene, role, index)
-      if index == errands.size - 1 { is_watched[own] = true }
+    for index, errand in scene.neighbor(role).errands {
       cue = errand.cue else continue
+      own = errand_number(scene, role, index)
       named = errand_number(scene, role.other(), cue.named)
       is_watched[own] = true
       is_watched[named] = true
@@ -85,51 +79,34 @@ fn Timetable.current(self, role: Role, from: Spot, to: Spot, tick: Int) -> Start
   Start { errand, tick: tick + walk + 1 }
 }
 
-// The soonest that the `current` errands let a watched errand begin, if they have any say.
-fn Timetable.soonest(self, current: [Start?; 2], errand: Int) -> Int? {
-  gaps = try @gaps_to[errand]
-  var latest: Int? = none
-  for source in current {
-    if source is some(start) and gaps[start.errand] is some(gap) {
-      latest = max(start.tick + gap, latest else Int.min_value())
-    }
-  }
-
-  latest
-}
-
+// Whether an errand that has begun should have waited, for the sake of the `current` ones.
 fn Timetable.is_too_soon(self, current: [Start?; 2], begun: Start) -> Bool {
-  @soonest(current, begun.errand) is some(tick) and begun.tick < tick
+  gaps = @gaps_to[begun.errand] else return false
+  current.any(source => {
+    source is some(start) and gaps[start.errand] is some(gap) and begun.tick < start.tick + gap
+  })
 }
 
-// The outlook on `tick`, when the neighbors go `from` two spots `to` two more. It's none if that
+// The countdowns on `tick`, when the neighbors go `from` two spots `to` two more. It's none if that
 // breaks a cue, or is sure to later.
-pub fn Timetable.outlook(
+pub fn Timetable.advance(
   self,
   before: Countdowns,
   from: [Spot; 2],
   to: [Spot; 2],
   tick: Int,
-) -> Outlook? {
+) -> Countdowns? {
   current = [@current(:first, from[0], to[0], tick), @current(:second, from[1], to[1], tick)]
   if before.any(begun => @is_too_soon(current, begun)) { return none }
 
-  var begun_now = List<Start>(), waiting = 0
-  for at, role in Role.all {
-    start = current[at] else continue
-    if from[at].works_toward(to[at]) {
-      if @is_too_soon(current, start) { return none }
-      if start.tick == tick { begun_now.push(start) }
-    }
-
-    (itinerary, last) = (@itineraries[at], @scene.neighbor(role).errands.size - 1)
-    last_start = @soonest(current, errand_number(@scene, role, last)) else panic("it's to come")
-    waiting += last_start
-      + itinerary.ticks_from_errand(last)
-      - (tick + 1 + itinerary.ticks_left(to[at]))
+  var begun_now = List<Start>()
+  for source in current {
+    start = source else continue
+    if start.tick <= tick and @is_too_soon(current, start) { return none }
+    if start.tick == tick { begun_now.push(start) }
   }
 
-  Outlook { countdowns: @countdowns_after(before, begun_now), waiting }
+  @countdowns_after(before, begun_now)
 }
 
 fn Timetable.countdowns_after(self, before: Countdowns, begun_now: [Start]) -> Countdowns {
