@@ -65,6 +65,13 @@ test "a long countdown leaves time for an about-face between two errands" {
   expect (show.first.errand_starts, show.second.errand_starts) == ([108], [152, 156, 310])
 }
 
+test "a long errand waits its turn, if the other needs its square first to be in time" {
+  rows = ["A{".".repeat(19)}"] + List.filled(18, ".".repeat(20)) + ["M{".".repeat(18)}B"]
+  bert = ["dust at A", "report at M after \"nap\" within 4"]
+  show = drafted(scene_of(rows.map(row => row[..]), ["nap at A for 300"], bert), max_nodes: 50_000)
+  expect show.second.errand_starts[0] < show.first.errand_starts[0]
+}
+
 test "a cue that leaves no time for a walk makes a scene impossible, however large" {
   rows =
     ["A{".".repeat(30)}#B{".".repeat(30)}M"] + List.filled(30, "{".".repeat(31)}#{".".repeat(32)}")

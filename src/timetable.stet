@@ -79,11 +79,23 @@ fn Timetable.current(self, role: Role, from: Spot, to: Spot, tick: Int) -> Start
   Start { errand, tick: tick + walk + 1 }
 }
 
-// Whether an errand that has begun should have waited, for the sake of the `current` ones.
-fn Timetable.is_too_soon(self, current: [Start?; 2], begun: Start) -> Bool {
+// While a neighbor works on a square, the other's next errand there has to wait. This is that
+// errand, at the soonest it can begin, which is a tick after stepping onto the square.
+fn Timetable.shut_out_by(self, role: Role, from: [Spot; 2], to: [Spot; 2], tick: Int) -> Start? {
+  (own, others_done) = (from[Int(role)], from[Int(role.other())].errands_done)
+  if not own.works_toward(to[Int(role)]) { return none }
+
+  to_come = @scene.neighbor(role.other()).errands[others_done..]
+  index = others_done + try to_come.find_where(errand => errand.square == own.square)
+  ticks_left = @scene.neighbor(role).errands[own.errands_done].ticks - own.ticks_worked
+  Start { errand: errand_number(@scene, role.other(), index), tick: tick + ticks_left + 1 }
+}
+
+// Whether an errand that has begun should have waited, given the `soonest` starts of some others.
+fn Timetable.is_too_soon(self, begun: Start, soonest: [Start?; 2]) -> Bool {
   gaps = @gaps_to[begun.errand] else return false
-  current.any(source => {
-    source is some(start) and gaps[start.errand] is some(gap) and begun.tick < start.tick + gap
+  soonest.any(other => {
+    other is some(start) and gaps[start.errand] is some(gap) and begun.tick < start.tick + gap
   })
 }
 
@@ -97,26 +109,24 @@ pub fn Timetable.advance(
   tick: Int,
 ) -> Countdowns? {
   current = [@current(:first, from[0], to[0], tick), @current(:second, from[1], to[1], tick)]
-  if before.any(begun => @is_too_soon(current, begun)) { return none }
+  if before.any(begun => @is_too_soon(begun, current)) { return none }
 
   var begun_now = List<Start>()
-  for source in current {
-    start = source else continue
-    if start.tick <= tick and @is_too_soon(current, start) { return none }
+  for errand in current {
+    start = errand else continue
+    if start.tick <= tick and @is_too_soon(start, current) { return none }
     if start.tick == tick { begun_now.push(start) }
   }
 
-  @countdowns_after(before, begun_now)
-}
-
-fn Timetable.countdowns_after(self, before: Countdowns, begun_now: [Start]) -> Countdowns {
   if begun_now.is_empty() { return before }
 
-  running = [before.value[..], begun_now].flat_map(starts => {
-    starts.filter(start => {
-      @last_follower[start.errand] is some(follower)
-        and not begun_now.any(now => now.errand == follower)
-    })
+  all_begun = [before.value[..], begun_now[..]].flat_map(starts => copy starts)
+  shut_out = [@shut_out_by(:first, from, to, tick), @shut_out_by(:second, from, to, tick)]
+  if all_begun.any(begun => @is_too_soon(begun, shut_out)) { return none }
+
+  running = all_begun.filter(begun => {
+    @last_follower[begun.errand] is some(follower)
+      and not begun_now.any(start => start.errand == follower)
   })
 
   Frozen.of(running.sorted_by(start => start.errand))
