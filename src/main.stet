@@ -118,7 +118,7 @@ fn run(options: Options) {
   scene = read_scene(options.scene.path())
   show = choreograph(scene, options)
   misses = near_miss.find_all(show)
-  var words = report.closest_calls(show, misses)
+  var words = report.closest_calls(show, misses) + report.cues(show)
   if options.script { words.add("\n{report.script(show)}") }
   deliver(options.out?.path(), film.svg(show, misses, has_cones: options.cones), words) catch e {
     fail Failure { exit_code: lost_output, message: "{e}" }

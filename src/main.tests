@@ -380,3 +380,98 @@ test "a scene with cues that can't be played unseen suggests loosening one" with
       == failure(1, "Ada has no way to get to 'leave a note'")
   })
 }
+
+test "a wait for a cue is a shoelace, and the cues come before the script" with scenarios {
+  scene_text = """
+    title Knock Knock
+    plan
+      #####
+      #A#B#
+      #####
+    neighbor Ada at A facing south
+      knock at A for 2
+    neighbor Bert at B facing south
+      knock back at B for 3 after "knock"
+    """
+
+  list = """
+    Knock Knock
+    6 ticks unseen, with 0 close calls. They never meet.
+
+    Cues
+    Tick 3: Bert begins "knock back", 1 tick after Ada finishes "knock".
+
+    tick  Ada  facing  doing     Bert  facing  doing
+    0     2,2  south   start     4,2   south   start
+    1     2,2  south   knock     4,2   south   tie a shoelace
+    2     2,2  south   knock     4,2   south   tie a shoelace
+    3     2,2  south   all done  4,2   south   knock back
+    4     2,2  south   all done  4,2   south   knock back
+    5     2,2  south   all done  4,2   south   knock back
+
+    """
+
+  with_tool(() => {
+    expect run_command("- -o film.svg --script", input: scene_text)
+      == CommandResult { stdout: list }
+  })
+}
+
+test "the neighbor whose errand is named may be the one who waits" with scenarios {
+  scene_text = """
+    title The Bell
+    plan
+      ###########
+      #A#B.....M#
+      ###########
+    neighbor Ada at A
+      ring the bell at A for 2
+      look after "Tiddles" at A for 6
+    neighbor Bert at B
+      answer the door at M for 2 after "ring the bell" within 4
+    """
+
+  list = """
+    The Bell
+    10 ticks unseen, with 0 close calls. They never meet.
+
+    Cues
+    Tick 7: Bert begins "answer the door", 4 ticks after Ada finishes "ring the bell".
+
+    """
+
+  with_tool(() => {
+    expect run_command("- -o film.svg", input: scene_text) == CommandResult { stdout: list }
+  })
+}
+
+test "cues run both ways, and on a tie the first neighbor's is listed first" with scenarios {
+  scene_text = """
+    title The Tuba
+    plan
+      #######
+      #A#M.B#
+      #######
+    neighbor Ada at A
+      play the tuba at A for 4
+      listen at the wall at A for 2 facing east during "listen at the wall"
+    neighbor Bert at B
+      bang on the wall at M for 2 facing west during "play the tuba"
+      listen at the wall at M for 2 facing west during "listen at the wall"
+    """
+
+  list = """
+    The Tuba
+    7 ticks unseen, with 0 close calls. They never meet.
+
+    Cues
+    Tick 3: Bert begins "bang on the wall", during Ada's "play the tuba".
+    Tick 5: Ada begins "listen at the wall", during Bert's "listen at the wall".
+    Tick 5: Bert begins "listen at the wall", during Ada's "listen at the wall".
+
+    """
+
+  with_tool(() => {
+    expect run_command("- -o film.svg", input: scene_text) == CommandResult { stdout: list }
+  })
+}

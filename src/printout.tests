@@ -9,17 +9,30 @@ pub data Track { name: Text, poses: List<Pose> = [], doings: List<Text> = [] }
 // One of the closest calls. `late` and `delay` are read from `what_if`.
 pub data Call { tick: Int, headline: Text, what_if: Text, late: Role, delay: Int }
 
-pub data Printout { title: Text, summary: Text, calls: List<Call>, tracks: List<Track> }
+// A line under "Cues".
+pub data CueLine { tick: Int, sentence: Text }
+
+pub data Printout {
+  title: Text,
+  summary: Text,
+  calls: List<Call>,
+  cues: List<CueLine>,
+  tracks: List<Track>,
+}
 
 pub fn Printout.parse(words: Str) -> Printout {
   paragraphs = words.trim_end().split_text("\n\n").map(paragraph => paragraph.lines())
   [title, summary] = paragraphs[0] else panic("the list has a title and a summary")
   tracks = read_script(paragraphs[paragraphs.size - 1])
+  before_script = paragraphs[paragraphs.size - 2]
+  has_cues = before_script[0] == "Cues"
+  cues: List<CueLine> = if has_cues { before_script[1..].map(line => read_cue(line)) } else { [] }
+  expect has_cues == not cues.is_empty()
   calls = List.filled_by(
-    paragraphs.size - 2,
+    paragraphs.size - if has_cues { 3 } else { 2 },
     index => read_call(paragraphs[index + 1], index + 1, tracks),
   )
-  Printout { title, summary, calls, tracks }
+  Printout { title, summary, calls, cues, tracks }
 }
 
 fn number(text: Str) -> Int { text.to_int() else panic("'{text}' isn't a number") }
@@ -61,6 +74,13 @@ fn read_call(lines: [Str], rank: Int, tracks: [Track]) -> Call {
     late: Role.all.first_where(role => tracks[Int(role)].name == between(what_if, "Had ", " been"))
       else panic("a call says who's late"),
     delay: number(what_if.cut_text(" tick").0.words().last() else ""),
+  }
+}
+
+fn read_cue(line: Str) -> CueLine {
+  CueLine {
+    tick: number(between(line, "Tick ", ":")),
+    sentence: line.cut_text(": ").1 else panic("a cue has a sentence"),
   }
 }
 

@@ -2,8 +2,8 @@
 // of the code that checks a show or finds its near misses.
 import ./plan { Square }
 import ./pose { Facing, Pose }
-import ./printout { Call, Printout, Track }
-import ./scene { Neighbor, Role }
+import ./printout { Call, CueLine, Printout, Track }
+import ./scene { Neighbor, Role, Scene }
 import ./scene_file
 import ./sight_model
 
@@ -54,6 +54,43 @@ pub fn expect_true_words(scene_text: Str, words: Printout) {
   }
 
   expect words.calls.map(call => (call.delay, distance_of(words, call))).is_sorted()
+  expect_true_cues(scene, words)
+}
+
+// The ticks on which the script has a neighbor doing this. Their errands need different names.
+fn ticks_of(words: Printout, role: Role, what: Str) -> List<Int> {
+  List.filled_by(words.ticks(), tick => tick).filter(tick => words.doing(role, tick) == what)
+}
+
+// The script keeps every cue, and the list has just what the script shows.
+fn expect_true_cues(scene: Scene, words: Printout) {
+  var expected = List<CueLine>()
+  for tick in 0..words.ticks() {
+    for role in Role.all {
+      (own, other) = (scene.neighbor(role), scene.neighbor(role.other()))
+      errand =
+        own.errands.first_where(listed => listed.what == words.doing(role, tick)) else continue
+      cue = errand.cue else continue
+      named = other.errands[cue.named].what
+      (ticks, named_ticks) =
+        (ticks_of(words, role, errand.what), ticks_of(words, role.other(), named))
+      if ticks[0] != tick { continue }
+
+      opening = "{own.name} begins \"{errand.what}\""
+      sentence = if cue.timing is :after(limit) {
+        gap = tick - named_ticks[named_ticks.size - 1]
+        expect 1 <= gap <= (limit else gap)
+        "{opening}, {gap.with_noun("tick")} after {other.name} finishes \"{named}\"."
+      } else {
+        expect ticks.all(worked => named_ticks.has(worked))
+        "{opening}, during {other.name}'s \"{named}\"."
+      }
+
+      expected.push(CueLine { tick, sentence })
+    }
+  }
+
+  expect words.cues == expected
 }
 
 fn expect_true_track(rows: [Text], neighbor: Neighbor, track: Track, unseen_ticks: Int) {

@@ -24,7 +24,7 @@ fn of_scene(scene_text: Str, takes: Size) -> Rehearsal? {
 }
 
 pub fn of_show(scene_text: Str, take show: Show) -> Rehearsal {
-  printed = "{report.closest_calls(show, near_miss.find_all(show))}\n{report.script(show)}"
+  printed = "{report.closest_calls(show, near_miss.find_all(show))}{report.cues(show)}\n{report.script(show)}"
   Rehearsal { scene_text, show, words: Printout.parse(printed) }
 }
 
@@ -34,12 +34,12 @@ pub fn of_example(scene_text: Str) -> Rehearsal {
 
 // The first random scene that can be played, from this seed on. An odd seed gets the first draft,
 // since a take narrows nearly every near miss to one tick.
-pub fn of_sketch(seed: Int) -> Rehearsal {
+pub fn of_sketch(seed: Int, cue_chance: F64 = 0.0) -> Rehearsal {
   takes = if seed % 2 == 0 { 1 } else { 0 }
   for attempt in 0..100 {
-    if of_scene(Sketch.new(seed +% attempt, 6, 4, max_errands: 3).text, takes) is some(played) {
-      return played
-    }
+    written =
+      Sketch.new(seed +% attempt, 6, 4, max_errands: 3).with_cues(seed +% attempt, cue_chance)
+    if of_scene(written.text, takes) is some(played) { return played }
   }
 
   panic("some scene can be played")

@@ -2,6 +2,7 @@
 import unicode
 import ./activity { Activity }
 import ./near_miss { NearMiss }
+import ./on_cue { OnCue }
 import ./plan { Tile }
 import ./scene { Neighbor, Role }
 import ./show { Show }
@@ -72,6 +73,28 @@ pub fn what_if(show: Show, miss: NearMiss) -> Text {
   }
 
   "Had {late} been {miss.delay.with_noun("tick", "ticks")} late, {upshot}."
+}
+
+pub fn cue_sentence(show: Show, moment: OnCue) -> Text {
+  (own, other) = (show.scene.neighbor(moment.role), show.scene.neighbor(moment.role.other()))
+  errand = own.errands[moment.errand]
+  cue = errand.cue else panic("only an errand with a cue begins on one")
+  named = other.errands[cue.named]
+  timing = match cue.timing {
+    :after(_) => {
+      last_tick = show.part(moment.role.other()).errand_starts[cue.named] + named.ticks - 1
+      "{(moment.tick - last_tick).with_noun("tick", "ticks")} after {other.name} finishes"
+    }
+    :during => "during {other.name}'s"
+  }
+
+  "{own.name} begins \"{errand.what}\", {timing} \"{named.what}\"."
+}
+
+// It follows the closest calls, and is empty if the scene has no cues.
+pub fn cues(show: Show) -> Text {
+  lines = on_cue.find_all(show).map(moment => "Tick {moment.tick}: {cue_sentence(show, moment)}\n")
+  if lines.is_empty() { "" } else { "\nCues\n{lines.join("")}" }
 }
 
 pub fn closest_calls(show: Show, misses: [NearMiss]) -> Text {

@@ -92,3 +92,24 @@ test "every word about a stroll among obstacles is true" {
   played = rehearsal.of_stroll(each(0..200))
   proofreader.expect_true_words(played.scene_text, played.words)
 }
+
+test "every word about a random scene with cues is true" {
+  set_time_limit(120s)
+  var sentences = List<Text>(), ties = 0
+  for number in 0..400 {
+    played = rehearsal.of_sketch(101 * number, cue_chance: 0.6)
+    proofreader.expect_true_words(played.scene_text, played.words)
+    sentences.append(played.words.cues.map(line => line.sentence))
+    ties += played.words.cues.size - Set.of(played.words.cues.map(line => line.tick)).size
+  }
+
+  expect ties > 0
+  for words in [
+    "during Ada's",
+    "during Mr. Quill's",
+    "1 tick after Ada",
+    "4 ticks after Mr. Quill",
+  ] {
+    expect sentences.any(sentence => sentence.contains(words))
+  }
+}
