@@ -1,10 +1,11 @@
 // The lettering around the stage: errand lists, title cards, a timeline and the closest calls.
 import markup
 import /src/near_miss { NearMiss }
+import /src/on_cue { OnCue }
 import /src/report
-import /src/scene { Role }
+import /src/scene { Cue, Neighbor, Role }
 import /src/show { Show }
-import ./ink { Lettering, cream, faded, gold }
+import ./ink { Lettering, cream, faded, gold, green }
 import ./reel { Reel }
 
 // Each of these is drawn from the top left corner of the place that it's given.
@@ -12,11 +13,24 @@ pub const title_card_height = 84
 pub const timeline_height = 36
 
 const errand_row_height = 30
+const cue_row_height = 19
 const call_row_height = 48
 const calls_listed = 6
 
 pub fn errand_list_height(show: Show, role: Role) -> Int {
-  errand_row_height * (show.scene.neighbor(role).errands.size + 2)
+  errands = show.scene.neighbor(role).errands
+  errand_row_height * (errands.size + 2)
+    + cue_row_height * errands.count(errand => errand.cue is not none)
+}
+
+// A cue as it's written in the scene.
+fn wording(cue: Cue, other: Neighbor) -> Text {
+  quoted = "\"{other.errands[cue.named].what}\""
+  match cue.timing {
+    :after(none) => "after {quoted}"
+    :after(some(limit)) => "after {quoted} within {limit}"
+    :during => "during {quoted}"
+  }
 }
 
 // The errands are checked off as they're finished.
@@ -28,8 +42,9 @@ pub fn errand_list(show: Show, reel: Reel, role: Role, width: Int) -> Html {
     "<path d='M0 31h{width}' stroke='{color}' opacity='.5'/>",
   ]
 
+  var y = errand_row_height - 2
   for index, errand in neighbor.errands {
-    y = errand_row_height * (index + 2) - 2
+    y += errand_row_height
     last_tick = show.part(role).errand_starts[index] + errand.ticks - 1
     check: Html = "<path d='M3 {y - 8}l5 6l10 -15' fill='none' stroke='{color}' stroke-width='3.5' stroke-linecap='round'/>"
     parts.push("<rect y='{y - 14}' width='15' height='15' rx='2' fill='none' stroke='{faded}'/>")
@@ -42,6 +57,16 @@ pub fn errand_list(show: Show, reel: Reel, role: Role, width: Int) -> Html {
         max_width: 20,
         color: faded,
         anchor: :end,
+      }))
+    }
+
+    if errand.cue is some(cue) {
+      y += cue_row_height
+      words = wording(cue, show.scene.neighbor(role.other()))
+      parts.push(ink.write(words, 26, y, Lettering {
+        size: 14,
+        max_width: width - 50,
+        color: green,
       }))
     }
   }
@@ -112,10 +137,15 @@ pub fn title_cards(show: Show, misses: [NearMiss], reel: Reel, width: Int) -> Ht
     """
 }
 
-// Each near miss is a numbered dot, and a marker runs along with the film.
-pub fn timeline(show: Show, misses: [NearMiss], reel: Reel, width: Int) -> Html {
+// Each near miss is a numbered dot, and a marker runs along with the film. Each cue is a diamond on
+// a stalk, which is tall enough to show above a dot.
+pub fn timeline(show: Show, misses: [NearMiss], cues: [OnCue], reel: Reel, width: Int) -> Html {
   stops = List.filled_by(show.ticks(), tick => (tick * width / max(show.ticks() - 1, 1), 12))
   var parts: List<Html> = ["<path d='M0 12h{width}' stroke='{faded}' stroke-width='2'/>"]
+  for moment in cues {
+    parts.push("<path d='M{stops[moment.tick].0} -10l6 6l-5 5v15h-2v-15l-5 -5z' fill='{green}'/>")
+  }
+
   for rank, miss in reverse near_miss.closest_first(misses) {
     x = stops[miss.tick].0
     parts.push(

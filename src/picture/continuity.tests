@@ -96,7 +96,7 @@ pub fn expect_same_show(scene_text: Str, words: Printout, svg: Str, has_cones: B
   poster.expect_figures(words, 0)
   poster.expect_ghost(rows, words, none)
   poster.expect_call_list(words)
-  for role in Role.all { poster.expect_errand_list(scene, rows, role) }
+  for role in Role.all { poster.expect_errand_list(scene_text, scene, rows, role) }
 
   stops = film.stops_of(poster.marker())
   expect stops.size == words.ticks()
@@ -115,6 +115,7 @@ pub fn expect_same_show(scene_text: Str, words: Printout, svg: Str, has_cones: B
       screen.expect_ghost(rows, words, call)
       screen.expect_card(scene, call, is_over)
       screen.expect_badge(words, tick)
+      screen.expect_cue_marks(words, tick)
       for role in Role.all {
         screen.expect_label(words, role, tick)
         screen.expect_checks(scene, words, role, tick)
@@ -298,6 +299,20 @@ fn Screen.expect_badge(self, words: Printout, tick: Int) {
   expect badges.map(badge => badge.text).join(" ") == (rank.map(index => "{index + 1}") else "")
 }
 
+// Each cue has a mark, which the marker is under on the cue's tick. No badge covers its top.
+fn Screen.expect_cue_marks(self, words: Printout, tick: Int) {
+  marker = @marker().placement
+  tops = @filled("path", ink.green).map(mark => {
+    [x, y, ..] = viewer.numbers_in(mark.path) else panic("a mark begins at its top")
+    mark.placement.moved(x, y)
+  })
+
+  expect tops.size == words.cues.size
+  expect tops.all(top => badge_radius < marker.y - top.y < 2.5 * badge_radius)
+  expect tops.count(top => rounded(top.x - marker.x) == 0)
+    == words.cues.count(cue => cue.tick == tick)
+}
+
 fn Screen.expect_label(self, words: Printout, role: Role, tick: Int) {
   bubbles = @filled("rect", label_paper).filter(shape => shape.stroke == ink.coat(role))
   expected: Text = match words.doing(role, tick) {
@@ -357,16 +372,33 @@ fn Screen.expect_clear_of_lettering(self, bubble: Shape) {
   expect 0.0 < start.x and end.x < lists.x < @film.view_box()[2]
 }
 
-fn Screen.expect_errand_list(self, scene: Scene, rows: [Text], role: Role) {
+fn Screen.expect_errand_list(self, scene_text: Str, scene: Scene, rows: [Text], role: Role) {
   neighbor = scene.neighbor(role)
   var expected: List<Text> = [neighbor.name]
   for errand in neighbor.errands {
     expected.append([errand.what, "{Char(rows[errand.square.y][errand.square.x])}"])
+    if errand.cue is some(cue) {
+      line = scene_text.lines()[cue.line_number - 1]
+      keyword = if cue.timing == :during { "during" } else { "after" }
+      expected.push("{keyword} {line.cut_text(" {keyword} ").1 else panic("the line has a cue")}")
+    }
   }
 
   corner = only(@filled("text", ink.tint(role))).placement
   lines = @shapes.filter(shape => shape.name == "text" and shape.placement == corner)
   expect lines.map(line => "{line.text}") == expected
+
+  // Each errand and each cue has a row to itself, and the first list ends above the second.
+  row_texts = lines.filter(line => line.fill != ink.faded)
+  for i in 1..row_texts.size {
+    (above, below) = (row_texts[i - 1], row_texts[i])
+    expect @film.number(below, "y") - @film.number(above, "y") >= @film.number(below, "font-size")
+  }
+
+  if role == :first {
+    expect @middle_of(row_texts[row_texts.size - 1]).y
+      < only(@filled("text", ink.tint(:second))).placement.y
+  }
 }
 
 // An errand is checked off from its last tick on. A neighbor's errands need different names.

@@ -1,6 +1,7 @@
 // Lays out the whole picture as a frame of film, with the stage in it.
 import markup
 import /src/near_miss { NearMiss }
+import /src/on_cue
 import /src/plan { Plan }
 import /src/scene { Role }
 import /src/show { Show }
@@ -93,6 +94,7 @@ pub fn svg(show: Show, misses: [NearMiss], has_cones: Bool) -> Text {
   proved require every i in 1..misses.size { misses[i - 1].tick < misses[i].tick }
 
   plan = show.scene.plan
+  cues = on_cue.find_all(show)
   reel = Reel.new(show.ticks(), misses.map(miss => miss.tick))
   stage_height =
     (F64(plan.height * side) * stage_scale(plan)).to_int_clamped(min_stage_height, max_stage_height)
@@ -110,7 +112,7 @@ pub fn svg(show: Show, misses: [NearMiss], has_cones: Bool) -> Text {
     ink.write(show.scene.title, width / 2, 64, heading),
     errand_lists(show, reel, stage_height),
     placed(margin, cards_top, cards.title_cards(show, misses, reel, inner_width)),
-    placed(margin, timeline_top, cards.timeline(show, misses, reel, inner_width)),
+    placed(margin, timeline_top, cards.timeline(show, misses, cues, reel, inner_width)),
     placed(margin, calls_top, cards.call_list(show, misses, inner_width)),
     stage(show, misses, reel, stage_y, stage_height, has_cones),
   ]

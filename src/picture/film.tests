@@ -28,6 +28,11 @@ test "a random scene's picture shows what its script says" (seed: Int, has_cones
   expect_true_picture(rehearsal.of_sketch(seed), has_cones)
 }
 
+test "so does the picture of one with cues" (seed: Int) {
+  set_time_limit(120s)
+  expect_true_picture(rehearsal.of_sketch(seed, cue_chance: 0.6), has_cones: false)
+}
+
 test "a stroll among obstacles is drawn as its script says" {
   set_time_limit(120s)
   expect_true_picture(rehearsal.of_stroll(each(0..60)), has_cones: false)

@@ -12,6 +12,9 @@ pub const cream = "#f6ecd4"
 pub const gold = "#e0b04f"
 pub const faded = "#b3a488"
 
+// It's kept for cues.
+pub const green = "#9fd69a"
+
 // Each neighbor has a deep color for the pale stage, and a light one for the dark border.
 pub fn coat(role: Role) -> Str {
   if role == :first { "#c2412d" } else { "#23688f" }
