@@ -115,7 +115,7 @@ fn lettered(headline: Str, detail: Str, width: Int) -> Html {
     """
 }
 
-pub fn title_cards(show: Show, misses: [NearMiss], reel: Reel, width: Int) -> Html {
+pub fn title_cards(show: Show, misses: [NearMiss], cues: [OnCue], reel: Reel, width: Int) -> Html {
   cards = cards_for(show, misses)
   shown = List.filled_by(cards.size, index => {
     card = cards[index]
@@ -129,11 +129,16 @@ pub fn title_cards(show: Show, misses: [NearMiss], reel: Reel, width: Int) -> Ht
     lettered("\"Why, there you are! I haven't seen you all day.\"", "The End", width)
   }
 
-  // The last card covers whichever one is up.
+  // A cue's card and the last card cover whichever one is up.
   backing: Html = "<rect x='6' y='6' width='{width - 12}' height='{title_card_height - 12}' rx='6' fill='#15100c' stroke='{gold}' stroke-width='.7'/>"
+  on_cues = List.filled_by(cues.size, index => {
+    card = lettered("Right on cue.", report.cue_sentence(show, cues[index]), width)
+    reel.shown_on_cue(index, "{backing}{card}")
+  })
+
   """
     <rect width='{width}' height='{title_card_height}' rx='10' fill='#15100c' stroke='{gold}' stroke-width='2'/>
-    {backing}{shown}{reel.shown_at_close("{backing}{ending}")}
+    {backing}{shown}{on_cues}{reel.shown_at_close("{backing}{ending}")}
     """
 }
 

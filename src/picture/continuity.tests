@@ -2,7 +2,7 @@
 // things by their shapes and colors, and tells the time by the marker on the timeline.
 import /src/plan { Square }
 import /src/pose { Facing, Pose }
-import /src/printout { Call, Printout }
+import /src/printout { Call, CueLine, Printout }
 import /src/proofreader
 import /src/scene { Role, Scene }
 import /src/scene_file
@@ -19,6 +19,10 @@ const label_paper = "#fffdf6"
 const card_backing = "#15100c"
 const badge_radius = 11.0
 const side = 40.0
+const freeze_seconds = 1.7
+
+// A part of the film that's only just longer than the rounding of its times.
+const instant = 1e-6
 
 // How far off the drawing's rounding may put a line, in squares.
 const rounding = 0.001
@@ -101,19 +105,12 @@ pub fn expect_same_show(scene_text: Str, words: Printout, svg: Str, has_cones: B
   stops = film.stops_of(poster.marker())
   expect stops.size == words.ticks()
   for tick, (arrival, departure) in stops {
-    call = words.calls.first_where(listed => listed.tick == tick)
-    has_card = call is not none or tick == 0
-    expect (arrival < departure) == (has_card or tick == stops.size - 1)
-    var times: List<F64> = [arrival]
-    if arrival < departure { times.push(departure - 1e-6) }
-    for time in times {
-      // The last card comes up on the last tick, but waits for that tick's own card if it has one.
-      is_over = tick == stops.size - 1 and (time > arrival or not has_card)
+    for Sample { time, call, cue, is_over } in samples(film, words, tick, arrival, departure) {
       screen = Screen(film, time)
       screen.expect_figures(words, tick)
       screen.expect_doors(rows, words, tick)
       screen.expect_ghost(rows, words, call)
-      screen.expect_card(scene, call, is_over)
+      screen.expect_card(scene, call, cue, is_over)
       screen.expect_badge(words, tick)
       screen.expect_cue_marks(words, tick)
       for role in Role.all {
@@ -128,6 +125,53 @@ pub fn expect_same_show(scene_text: Str, words: Printout, svg: Str, has_cones: B
       Screen(film, (stops[tick - 1].1 + arrival) / 2.0).expect_mid_step(rows, words, tick)
     }
   }
+}
+
+// A time to look at the screen, and what should be on it.
+data Sample { time: F64, call: Call? = none, cue: CueLine? = none, is_over: Bool = false }
+
+// Both ends of each of the tick's freezes.
+fn samples(film: Film, words: Printout, tick: Int, arrival: F64, departure: F64) -> List<Sample> {
+  call = words.calls.first_where(listed => listed.tick == tick)
+  cues = words.cues.filter(listed => listed.tick == tick)
+  (has_card, is_last) = (call is not none or tick == 0, tick == words.ticks() - 1)
+  expect (arrival < departure) == (has_card or is_last or not cues.is_empty())
+
+  // The last card comes up on the last tick, but waits for that tick's own cards if it has any.
+  var found = List<Sample>()
+  if cues.is_empty() {
+    found.push(Sample { time: arrival, call, is_over: is_last and not has_card })
+    if arrival < departure {
+      found.push(Sample { time: departure - instant, call, is_over: is_last })
+    }
+
+    return found
+  }
+
+  freeze = freeze_seconds / (film.seconds() else panic("the film moves"))
+  var start = arrival
+  if call is not none {
+    found.append([Sample { time: start, call }, Sample { time: start + freeze - instant, call }])
+    start += freeze
+  }
+
+  for cue in cues {
+    found.append([
+      Sample { time: start + instant, cue },
+      Sample { time: start + freeze - instant, cue },
+    ])
+    start += freeze
+  }
+
+  if is_last {
+    for time in [start + instant, departure - instant] {
+      found.push(Sample { time, is_over: true })
+    }
+  } else {
+    expect (departure - start).abs() < instant
+  }
+
+  found
 }
 
 fn Screen.expect_building(self, rows: [Text]) {
@@ -191,6 +235,7 @@ fn Screen.expect_doors(self, rows: [Text], words: Printout, tick: Int) {
 // Halfway to `tick`, each is halfway to their square.
 fn Screen.expect_mid_step(self, rows: [Text], words: Printout, tick: Int) {
   @expect_ghost(rows, words, none)
+  expect not @texts().has("Right on cue.")
   for role in Role.all {
     (from, to) = (words.pose(role, tick - 1).square, words.pose(role, tick).square)
     (x, y) = @locate(@body(role))
@@ -263,15 +308,18 @@ fn is_unobstructed(rows: [Text], occupied: [Square], from: (F64, F64), to: (F64,
 }
 
 // The card that can be read is the one on the last backing.
-fn Screen.expect_card(self, scene: Scene, during: Call?, is_over: Bool) {
+fn Screen.expect_card(self, scene: Scene, during: Call?, on_cue: CueLine?, is_over: Bool) {
   backing =
     @shapes.find_last_where(shape => shape.fill == card_backing) else panic("there's a card")
   lines = @shapes[backing + 1..]
     .filter(shape => shape.placement == @shapes[backing].placement)
     .map(shape => shape.text)
   expect lines.size == 2 and lines.has("The End") == is_over
+  expect @texts().has("Right on cue.") == (on_cue is not none)
   if is_over {
     expect lines.has("And they never knew.") == (scene.meeting is none)
+  } else if on_cue is some(cue) {
+    expect lines == ["Right on cue.", cue.sentence[..]]
   } else if during is some(call) {
     expect lines == [call.headline[..], call.what_if[..]]
   }

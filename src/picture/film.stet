@@ -95,7 +95,7 @@ pub fn svg(show: Show, misses: [NearMiss], has_cones: Bool) -> Text {
 
   plan = show.scene.plan
   cues = on_cue.find_all(show)
-  reel = Reel.new(show.ticks(), misses.map(miss => miss.tick))
+  reel = Reel.new(show.ticks(), misses.map(miss => miss.tick), cues.map(moment => moment.tick))
   stage_height =
     (F64(plan.height * side) * stage_scale(plan)).to_int_clamped(min_stage_height, max_stage_height)
   inner_width = width - 2 * margin
@@ -111,7 +111,7 @@ pub fn svg(show: Show, misses: [NearMiss], has_cones: Bool) -> Text {
     film_strip(height),
     ink.write(show.scene.title, width / 2, 64, heading),
     errand_lists(show, reel, stage_height),
-    placed(margin, cards_top, cards.title_cards(show, misses, reel, inner_width)),
+    placed(margin, cards_top, cards.title_cards(show, misses, cues, reel, inner_width)),
     placed(margin, timeline_top, cards.timeline(show, misses, cues, reel, inner_width)),
     placed(margin, calls_top, cards.call_list(show, misses, inner_width)),
     stage(show, misses, reel, stage_y, stage_height, has_cones),

@@ -33,6 +33,56 @@ test "so does the picture of one with cues" (seed: Int) {
   expect_true_picture(rehearsal.of_sketch(seed, cue_chance: 0.6), has_cones: false)
 }
 
+// What the card says as the film goes by, leaving out repeats.
+fn cards_in(picture: Str) -> List<Text> {
+  film = Film.parse(picture)
+  var cards = List.filled_by(200, step => {
+    shapes = film.shapes_at(F64(step) / 200.0)
+    backing = shapes.find_last_where(shape => shape.fill == "#15100c") else panic("there's a card")
+    shapes[backing + 1..]
+      .filter(shape => shape.placement == shapes[backing].placement)
+      .map(shape => shape.text)
+      .join(" ")
+  })
+
+  cards.dedup()
+  cards
+}
+
+test "on a shared tick the close call comes first, then each cue, and then the cards go on" {
+  scene_text = """
+    plan
+      MA#
+      #.#
+      #.#
+      #B#
+    neighbor Ada at A
+      hum at M for 1 during "whistle"
+    neighbor Bert at B
+      whistle at B for 1 during "hum"
+    """
+
+  // Bert looks up the passage just as they both begin, which is two ticks after Ada was in it.
+  ticks_after = each(0, 2)
+  ada = part_of("1,0,north 0,0,west " + "0,0,west ".repeat(1 + ticks_after), [2])
+  bert = part_of("1,3,east 1,3,east " + "1,3,north ".repeat(1 + ticks_after), [2])
+  show = Show.new(scene_file.parse(scene_text), ada, bert)
+  expect_true_picture(rehearsal.of_show(scene_text, show), has_cones: false)
+
+  call =
+    "Only a corner hides Ada. Had Ada been 2 ticks late, Bert would have seen Ada, 3 steps away."
+  var expected: List<Text> = [
+    "Ada and Bert have errands to run. Neither has any idea that the other is about.",
+    call,
+    "Right on cue. Ada begins \"hum\", during Bert's \"whistle\".",
+    "Right on cue. Bert begins \"whistle\", during Ada's \"hum\".",
+  ]
+
+  if ticks_after > 0 { expected.push(call) }
+  expected.push("The End And they never knew.")
+  expect cards_in(svg(show, near_miss.find_all(show), false)) == expected
+}
+
 test "a stroll among obstacles is drawn as its script says" {
   set_time_limit(120s)
   expect_true_picture(rehearsal.of_stroll(each(0..60)), has_cones: false)

@@ -11,23 +11,30 @@ const closing_pause = 4s
 // When a tick's poses are reached, and when they're left.
 data Frame { arrival: Duration, departure: Duration }
 
-pub type Reel { frames: List<Frame> }
+// `cue_pauses` has the time when the freeze for each cue begins.
+pub type Reel { frames: List<Frame>, cue_pauses: List<Duration> }
 
-// The film freezes for a moment on each of the `gag_ticks`.
-pub fn Reel.new(ticks: Size, gag_ticks: [Int]) -> Reel {
-  require ticks >= 1
+// The film freezes for a moment on each of the `gag_ticks`, and then once more for each time that a
+// tick is among the `cue_ticks`.
+pub fn Reel.new(ticks: Size, gag_ticks: [Int], cue_ticks: [Int] = []) -> Reel {
+  require ticks >= 1 and cue_ticks.is_sorted()
 
-  var frames = List<Frame>(), arrival = 0s
+  var frames = List<Frame>(), cue_pauses = List<Duration>(), arrival = 0s
   for tick in 0..ticks {
     var departure = arrival
     if tick == 0 { departure += opening_pause }
     if gag_ticks.has(tick) { departure += gag_pause }
+    while cue_ticks.get(cue_pauses.size) == tick {
+      cue_pauses.push(departure)
+      departure += gag_pause
+    }
+
     if tick == ticks - 1 { departure += closing_pause }
     frames.push(Frame { arrival, departure })
     arrival = departure + step_time
   }
 
-  Reel { frames }
+  Reel { frames, cue_pauses }
 }
 
 fn Reel.length(self) -> Duration { @frames[@frames.size - 1].departure }
@@ -99,12 +106,19 @@ pub fn Reel.shown(self, start: Int, end: Int, content: Html) -> Html {
   @shown_between(@approach(start), @approach(end), content)
 }
 
-// Shows `content` while the film is frozen on `tick`.
+// Shows `content` while the film is frozen on `tick`, until any cue takes its turn.
 pub fn Reel.shown_in_pause(self, tick: Int, content: Html) -> Html {
-  @shown_between(@frames[tick].arrival, @frames[tick].departure, content)
+  Frame { arrival, departure } = @frames[tick]
+  end = @cue_pauses.first_where(start => arrival <= start < departure) else departure
+  @shown_between(arrival, end, content)
 }
 
-// Shows `content` for the last moments of the film, after any gag on its last tick.
+// Shows `content` while the film is frozen for the cue with this index in `cue_ticks`.
+pub fn Reel.shown_on_cue(self, index: Int, content: Html) -> Html {
+  @shown_between(@cue_pauses[index], @cue_pauses[index] + gag_pause, content)
+}
+
+// Shows `content` for the last moments of the film, after any gag or cue on its last tick.
 pub fn Reel.shown_at_close(self, content: Html) -> Html {
   @shown_between(@length() - closing_pause, @length(), content)
 }

@@ -35,3 +35,10 @@ test "what never changes isn't animated" {
   expect reel.shown(0, 2, "x").text() == "<g opacity='1'>x</g>\n"
   expect reel.shown(1, 2, "x").text().contains("keyTimes='0.0000000;0.3208469' values='0;1'")
 }
+
+test "each cue has a pause of its own, after any gag's" {
+  reel = Reel.new(4, [2], [1, 2, 2])
+  expect reel.frames.map(frame => (frame.arrival.ms(), frame.departure.ms()))
+    == [(0, 1800), (2140, 3840), (4180, 9280), (9620, 13_620)]
+  expect reel.cue_pauses.map(start => start.ms()) == [2140, 5880, 7580]
+}

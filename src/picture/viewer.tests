@@ -153,6 +153,12 @@ pub fn Film.still(self) -> Film {
   Film { elements: @elements.map(element => Element { ..element, animation: none }) }
 }
 
+// How long one showing takes, if anything is animated.
+pub fn Film.seconds(self) -> F64? {
+  animation = try @elements.first_where(element => element.attributes.has("keyTimes"))
+  numbers_in(animation.attributes["dur"])[0] / 1000.0
+}
+
 pub fn Film.view_box(self) -> List<F64> { numbers_in(@elements[0].attributes["viewBox"]) }
 
 // Something that's drawn, with what it inherits. `path` and `clip` are outlines.
