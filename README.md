@@ -45,6 +45,57 @@ place, and a space is outside the building. An errand takes 3 ticks unless it ha
 each `facing` (north, northeast and so on) and the meeting are optional. Give `-` as the scene to
 read it from standard input.
 
+## Cues
+
+A cue times an errand by one of the other neighbor's. It goes at the end of the errand's line, after
+any `for` and `facing`, and an errand can have one.
+
+| Cue | What it means |
+|-|-|
+| `after "leave a note"` | The errand begins later than that errand's last tick. |
+| `after "leave a note" within 4` | It begins 1 to 4 ticks after that last tick. The number has the same limits as in `for`. |
+| `during "search the flat"` | Each of its ticks is also a tick of that errand. |
+
+The quotes hold the whole words of just one of the other's errands, with no double quote among them.
+Capitals matter, and extra spaces don't. Cues may run both ways, and several may name one errand.
+This is examples/the-note.farce:
+
+    title The Note
+
+    plan
+      ###################
+      #A..#....M....#..B#
+      #...+..o...o..+...#
+      #K..#.........#..P#
+      ##+###+#####+###+##
+      #.................#
+      ###################
+
+    neighbor Ada at A
+      leave a note at M facing north
+      hunt for her glasses at K for 12
+      find his answer at M facing north after "write an answer"
+
+    neighbor Bert at B
+      read the note at M for 2 facing north after "leave a note" within 4
+      write an answer at M for 2 during "hunt for her glasses"
+      feed the parrot at P
+
+    meet at M
+
+Either neighbor may wait so that a cue is kept, even the one whose errand is named. Here Ada can't
+write her note until Bert is near enough to read it in time. The list gives each cue's tick, after
+the close calls:
+
+    Cues
+    Tick 17: Bert begins "read the note", 4 ticks after Ada finishes "leave a note".
+    Tick 31: Bert begins "write an answer", during Ada's "hunt for her glasses".
+    Tick 67: Ada begins "find his answer", 35 ticks after Bert finishes "write an answer".
+
+The film shows each cue beneath its errand, marks it with a green diamond on the timeline, and
+freezes on it. If some cues couldn't all be kept even if walking took no time and nobody could see,
+the command exits with 1 and gives their lines.
+
 ## How they move and see
 
 On each tick, a neighbor may step north, south, east or west, and turn their head by up to 90

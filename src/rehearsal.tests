@@ -12,6 +12,7 @@ import ./sketch { Sketch }
 
 pub const wash_day: Str = embed "../examples/wash-day.farce"
 pub const corridor: Str = embed "../examples/corridor.farce"
+pub const the_note: Str = embed "../examples/the-note.farce"
 
 pub data Rehearsal { scene_text: Text, show: Show, words: Printout }
 

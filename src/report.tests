@@ -62,7 +62,7 @@ test "says who's late, by how much, and who would have seen whom" {
 }
 
 test "every word about the examples is true" {
-  played = rehearsal.of_example(each(rehearsal.wash_day, rehearsal.corridor))
+  played = rehearsal.of_example(each(rehearsal.wash_day, rehearsal.corridor, rehearsal.the_note))
   proofreader.expect_true_words(played.scene_text, played.words)
 }
 

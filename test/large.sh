@@ -1,11 +1,13 @@
 #!/bin/sh
 # Plays a generated block of rooms, ROOMS by ROOMS, and checks the script's steps for itself.
+# If WITHIN is set, Bert's last errand has to follow Ada's first that closely, so she has a long wait.
 set -e
 
-awk -v rooms="${ROOMS:-5}" 'BEGIN {
+awk -v rooms="${ROOMS:-5}" -v within="${WITHIN:-}" 'BEGIN {
   width = 8 * rooms; height = 6 * rooms
   mark[2, 2] = "A"; mark[width - 2, height - 2] = "B"
   mark[width - 2, 2] = "C"; mark[2, height - 2] = "D"; mark[10, 8] = "E"
+  if (within) cue = " after \"one\" within " within
   print "plan"
   for (y = 0; y <= height; y++) {
     row = ""
@@ -19,7 +21,7 @@ awk -v rooms="${ROOMS:-5}" 'BEGIN {
     print "  " row
   }
   print "neighbor Ada at A\n  one at B\n  two at C\n  three at D\n  four at A"
-  print "neighbor Bert at B\n  one at A\n  two at D\n  three at C\n  four at B"
+  print "neighbor Bert at B\n  one at A\n  two at D\n  three at C\n  four at B" cue
   print "meet at E"
 }' > block.farce
 
@@ -29,7 +31,7 @@ grep -q 'meet at last' words
 tail -n 1 block.svg | grep -q '</svg>'
 
 # The script's columns are the tick, and then a square, a facing and a deed for each neighbor.
-awk -F '  +' '
+awk -F '  +' -v within="${WITHIN:-}" '
   NR == FNR { plan[FNR - 1] = $2; next }
   /^[0-9]+  / {
     for (who = 0; who < 2; who++) {
@@ -40,7 +42,14 @@ awk -F '  +' '
       deed = $(4 + 3 * who)
       if (deed ~ /^(one|two|three|four)$/ && deed != last[who]) done[who] = done[who] " " deed
       last[who] = deed
+      if (who == 0 && deed == "one") finished = $1
+      if (who == 1 && deed == "four" && !begun) begun = $1
     }
   }
-  END { if (done[0] != " one two three four" || done[1] != done[0]) exit 1 }
+  /^Tick / { listed = $0 }
+  END {
+    if (done[0] != " one two three four" || done[1] != done[0]) exit 1
+    if (within && (begun <= finished || begun > finished + within)) exit 1
+    if (within && index(listed, "Tick " begun ": Bert begins") != 1) exit 1
+  }
 ' block.farce words

@@ -21,6 +21,7 @@ test "an example's picture shows what its script says" {
   expect wash_day.words.calls.size > 6  // That's more than the picture lists.
   expect_true_picture(wash_day, has_cones: true)
   expect_true_picture(rehearsal.of_example(rehearsal.corridor), has_cones: true)
+  expect_true_picture(rehearsal.of_example(rehearsal.the_note), has_cones: true)
 }
 
 test "a random scene's picture shows what its script says" (seed: Int, has_cones: Bool) {
