@@ -1,5 +1,6 @@
 // What a scene says about when its errands begin, as the least gaps between their first ticks.
 import ./scene { Role, Scene }
+import ./show { Show }
 
 // Numbers the errands of both neighbors from 0, with the first neighbor's first.
 pub fn errand_number(scene: Scene, role: Role, index: Int) -> Int {
@@ -12,8 +13,24 @@ pub fn errand_count(scene: Scene) -> Int { scene.first.errands.size + scene.seco
 // for `from`. `cue_line` is the line of the cue that asks for it, if one does.
 pub data Bound { from: Int, to: Int, gap: Int, cue_line: Int? = none }
 
+// The first tick of the errand with this number.
+pub spec fn start_of(show: Show, number: Int) -> Int {
+  firsts = show.first.errand_starts
+  firsts.get(number) else show.second.errand_starts.get(number - firsts.size) else 0
+}
+
+pub spec fn keeps_all(show: Show, bounds: [Bound]) -> Bool {
+  every bound in bounds {
+    start_of(show, bound.to) >= start_of(show, bound.from) + bound.gap
+  }
+}
+
 // The bounds that one errand's cue and its place in the list put on it.
 fn of_errand(scene: Scene, role: Role, index: Int) -> List<Bound> {
+  claim every show: Show {
+    if identical(show.scene, scene) { keeps_all(show, result) }
+  }
+
   (errands, own) = (scene.neighbor(role).errands, errand_number(scene, role, index))
   var found = List<Bound>()
   if index > 0 {
@@ -39,6 +56,10 @@ fn of_errand(scene: Scene, role: Role, index: Int) -> List<Bound> {
 
 // The bounds that would hold even if walking took no time and nobody could see.
 pub fn of_scene(scene: Scene) -> List<Bound> {
+  claim every show: Show {
+    if identical(show.scene, scene) { keeps_all(show, result) }
+  }
+
   var found = List<Bound>()
   for role in Role.all {
     for index in 0..scene.neighbor(role).errands.size {
