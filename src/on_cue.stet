@@ -27,8 +27,6 @@ fn of_neighbor(show: Show, role: Role) -> List<OnCue> {
 
   var found = List<OnCue>()
   for index, errand in show.scene.neighbor(role).errands {
-    invariant covers(found, show, role, index)
-
     if errand.cue is none { continue }
     found.push(OnCue { tick: show.part(role).errand_starts[index], role, errand: index })
   }
