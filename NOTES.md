@@ -1,7 +1,7 @@
 # Notes
 
 ## Open questions
-None.
+- What should `--fidget` do when a look would show a neighbor the other? The ticket asks for a look on every 4th tick, but rule 1 outranks it. So that one look is left out, and the tick stays a shoelace. The count goes on as if it had been made, so the next look is still to the other side.
 
 ## Rules that must always hold
 1. Neither neighbor sees the other on any tick before the final meeting, or at all if there's no meeting.
@@ -14,6 +14,9 @@ None.
 8. A card says "Only" exactly when one square of the kind that it names is all that keeps the watcher from seeing the other.
 9. A dotted glance never passes through a wall, a pillar or a door that would have been shut.
 10. Every show keeps all of its cues, and the list and the film give their true ticks.
+11. With the same scene, seed and effort, `--fidget` changes nobody's square on any tick, and no errand's ticks.
+12. A scene plays with `--fidget` exactly when it plays without, and a refusal reads the same.
+13. Without `--fidget`, nobody looks about: the option leaves no trace in the list or the film.
 
 ## Other rules
 - Sight is 45 degrees to each side, at any range. A body fills the middle half of its square each way, and any glimpse of it counts, however thin. The figures are drawn a little wider, so a cone may touch a shoulder's tip.
@@ -23,8 +26,10 @@ None.
 - A meeting is never the first tick, so two who start face to face are refused.
 - An errand begins no sooner than the tick after arriving at its place, and can't be interrupted.
 - A neighbor who has finished stays in the building, and still mustn't see or be seen.
-- Standing still is shown as tying a shoelace, unless it's an errand, a turn of one or two ticks, or the rest at the end of a show with no meeting. Someone tying a shoelace can still see.
+- Standing still is shown as tying a shoelace, unless it's an errand, a turn of one or two ticks, a look, or the rest at the end of a show with no meeting. Someone tying a shoelace can still see.
 - A wait may be there only for a gag. Either neighbor may wait for a cue, even the one whose errand it names.
+- A late neighbor makes the same looks, but late. A look can make a close call or spoil one. Such a call is listed and frozen on like any other.
+- In the film, a look turns only the head and its cone. The body keeps facing as it did, and the hands rest.
 - A cue is read only at the very end of an errand's line. So `look after "Tiddles" at A` has none, and a title that ends like a cue is just a title.
 - Cues that clash, given just the errands' order and lengths, are reported before any other reason for exit 1. One set is listed, in order of line, and it wouldn't clash if any of its cues were left out.
 - Cues that only fail because walking or turning takes time are refused like any other impossible scene. Its "At best" counts only attempts that could still have kept every cue, so it may be 0 errands each.
