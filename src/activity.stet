@@ -1,4 +1,5 @@
 // What each neighbor appears to be doing on each tick. This is where waits get their disguise.
+import ./pose { Side }
 import ./scene { Role }
 import ./show { Show }
 
@@ -8,6 +9,7 @@ pub type Activity =
   | errand(Int)  // an index in the neighbor's errands
   | turning
   | tying_shoelace
+  | looking(Side)  // up from a shoelace
   | finished
   | meeting
 
@@ -46,5 +48,6 @@ pub fn activities(show: Show, role: Role) -> List<Activity> {
   }
 
   found.grow_to(show.ticks(), :finished)
+  for tick, side in show.part(role).looks { found[tick] = :looking(side) }
   found
 }

@@ -20,6 +20,14 @@ pub fn Facing.turn_to(self, other: Facing) -> Int {
   (Int(other) - Int(self) + 3).floor_mod(8) - 3
 }
 
+// A neighbor's own left or right.
+pub type Side = left | right
+
+// The facing that's 90 degrees to that side.
+pub fn Facing.turned(self, side: Side) -> Facing {
+  Facing.all[(Int(self) + if side == :left { 6 } else { 2 }) % 8]
+}
+
 // A head turns at most a quarter circle in a tick.
 pub fn Facing.can_turn_to(self, other: Facing) -> Bool { @turn_to(other).abs() <= 2 }
 

@@ -2,6 +2,8 @@ fn pose(x: Int, y: Int, facing: Facing) -> Pose { Pose { square: Square { x, y }
 
 expect Facing.northwest.turn_to(:northeast) == 2
 expect Facing.north.turn_to(:southwest) == -3
+expect Facing.south.turned(:left) == :east and Facing.south.turned(:right) == :west
+expect Facing.northeast.turned(:left) == :northwest and Facing.west.turned(:right) == :north
 
 test "a step is one square, onto a floor or a door, and never backward" {
   plan = Plan.parse(["o#..", "+...", ".o.."])

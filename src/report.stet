@@ -15,6 +15,7 @@ fn describe(doing: Activity, neighbor: Neighbor) -> Text {
     :errand(index) => neighbor.errands[index].what
     :turning => "turn"
     :tying_shoelace => "tie a shoelace"
+    :looking(side) => "look {side.name}"
     :finished => "all done"
     :meeting => "meet at last"
   }

@@ -1,12 +1,13 @@
 // A finished choreography. The searches only propose one, and `Show.new` is the only way to make it
 // a Show, which is what all the output is made from.
 import ./plan { Plan, Square }
-import ./pose { Facing, Pose }
+import ./pose { Facing, Pose, Side }
 import ./scene { Errand, Neighbor, Role, Scene }
 import ./sight
 
-// What one neighbor does: a pose for each tick, and the first tick of each errand.
-pub data Part { poses: List<Pose>, errand_starts: List<Int> }
+// What one neighbor does: a pose for each tick, and the first tick of each errand. `looks` has the
+// ticks on which they look up from a shoelace, and the poses for those already face that way.
+pub data Part { poses: List<Pose>, errand_starts: List<Int>, looks: Map<Int, Side> = Map() }
 
 pub type Breach =
   | unequal_lengths

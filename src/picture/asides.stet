@@ -59,7 +59,7 @@ fn label(show: Show, role: Role, tick: Int, doing: Activity) -> Bubble? {
   match doing {
     :starting => bubble(show, role, tick, neighbor.name)
     :errand(index) => bubble(show, role, tick, neighbor.errands[index].what)
-    :tying_shoelace => bubble(show, role, tick, "shoelace", shoe)
+    :tying_shoelace | :looking(_) => bubble(show, role, tick, "shoelace", shoe)
     :meeting => bubble(show, role, tick, "{show.scene.neighbor(role.other()).name}!")
     :walking | :turning | :finished => none
   }

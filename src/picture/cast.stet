@@ -65,7 +65,7 @@ fn limbs(show: Show, reel: Reel, doings: [Activity], flank: Int) -> Html {
     match doings[tick] {
       :walking => (9 * beat, 0)
       :errand(_) | :tying_shoelace => (9 + 3 * beat, 0)
-      :starting | :turning | :finished | :meeting => (2, 0)
+      :starting | :turning | :looking(_) | :finished | :meeting => (2, 0)
     }
   })
 
