@@ -92,6 +92,10 @@ pub fn Printout.pose(self, role: Role, tick: Int) -> Pose { @tracks[Int(role)].p
 
 pub fn Printout.doing(self, role: Role, tick: Int) -> Str { @tracks[Int(role)].doings[tick] }
 
+pub fn Printout.is_look(self, role: Role, tick: Int) -> Bool {
+  @doing(role, tick) is "look left" | "look right"
+}
+
 // The pose on `tick` if the script is played again, with `late` dawdling at the start.
 pub fn Printout.replayed(self, role: Role, tick: Int, late: Role, delay: Int) -> Pose {
   poses = @tracks[Int(role)].poses

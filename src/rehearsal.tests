@@ -1,6 +1,7 @@
 // Quick shows, for tests of what's printed and drawn.
 import random
 import ./director { Budget }
+import ./fidget
 import ./near_miss
 import ./pose { Facing, Pose }
 import ./printout { Printout }
@@ -29,6 +30,8 @@ pub fn of_show(scene_text: Str, take show: Show) -> Rehearsal {
   Rehearsal { scene_text, show, words: Printout.parse(printed) }
 }
 
+pub fn Rehearsal.with_looks(self) -> Rehearsal { of_show(@scene_text, fidget.with_looks(@show)) }
+
 pub fn of_example(scene_text: Str) -> Rehearsal {
   of_scene(scene_text, takes: 1) else panic("an example can be played")
 }
@@ -47,8 +50,8 @@ pub fn of_sketch(seed: Int, cue_chance: F64 = 0.0) -> Rehearsal {
 }
 
 // Two who wander at random, unseen, in a hall with every kind of obstacle. That needs no search, so
-// the hall can be large enough for one thing to stand behind another.
-pub fn of_stroll(seed: Int) -> Rehearsal {
+// the hall can be large enough for one thing to stand behind another. Dawdlers mostly stand still.
+pub fn of_stroll(seed: Int, are_dawdling: Bool = false) -> Rehearsal {
   var rng = random.new(seed)
   rows = List.filled_by(7, y => {
     List
@@ -67,7 +70,8 @@ pub fn of_stroll(seed: Int) -> Rehearsal {
   var bert: List<Pose> = [Pose { square: scene.second.start, facing: :east }]
   while ada.size < 60 {
     (one, other) = (ada[ada.size - 1], bert[bert.size - 1])
-    (next, other_next) = (wander(one, edit rng), wander(other, edit rng))
+    (next, other_next) =
+      (wander(one, are_dawdling, edit rng), wander(other, are_dawdling, edit rng))
     if one.can_become(next, scene.plan)
         and other.can_become(other_next, scene.plan)
         and not sight.is_sighting(scene.plan, next, other_next)
@@ -82,7 +86,8 @@ pub fn of_stroll(seed: Int) -> Rehearsal {
   of_show(scene_text, Show.new(scene, first, second))
 }
 
-fn wander(from: Pose, edit rng: random.Rng) -> Pose {
+fn wander(from: Pose, is_dawdling: Bool, edit rng: random.Rng) -> Pose {
+  if is_dawdling and rng.chance(0.7) { return from }
   square = from.square.around().get(rng.below(5)) else from.square
   Pose { square, facing: Facing.all[rng.below(8)] }
 }

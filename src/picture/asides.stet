@@ -68,7 +68,10 @@ fn label(show: Show, role: Role, tick: Int, doing: Activity) -> Bubble? {
 // Each bubble, with the tick when it comes up and the tick when it's gone.
 fn bubbles(show: Show, role: Role) -> List<(Int, Int, Bubble)> {
   var found = List<(Int, Int, Bubble)>(), tick = 0
-  for run in activity.activities(show, role).chunks_by(doing => doing) {
+
+  // A shoelace's label stays up through a look.
+  doings = activity.activities(show, role)
+  for run in doings.chunks_by(doing => if doing is :looking(_) { :tying_shoelace } else { doing }) {
     if label(show, role, tick, run[0]) is some(shown) { found.push((tick, tick + run.size, shown)) }
     tick += run.size
   }

@@ -1,3 +1,4 @@
+import /src/fidget
 import /src/stage { part_of, scene_of }
 import ./viewer { Film }
 
@@ -7,6 +8,14 @@ test "a shoelace gets one label for the whole wait, and an errand gets its own" 
   drawing = labels(show, Reel.new(6, []), :first).text()
   expect [">Ada<", ">shoelace<", ">post<", "<text"].map(piece => drawing.count(piece))
     == [1, 1, 1, 3]
+}
+
+test "looks leave the labels just as they were" {
+  ada = part_of("0,0,east ".repeat(11), [10])
+  show = Show.new(scene_of(["A#B"], ada: ["bow at A for 1"]), ada, part_of("2,0,east ".repeat(11)))
+  (fidgety, reel) = (fidget.with_looks(show), Reel.new(11, []))
+  expect fidgety.first.looks.size == 2
+  expect labels(fidgety, reel, :first).text() == labels(show, reel, :first).text()
 }
 
 test "the ghost stands where the late neighbor would have been seen" {

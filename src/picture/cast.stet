@@ -76,10 +76,12 @@ fn limbs(show: Show, reel: Reel, doings: [Activity], flank: Int) -> Html {
 
 pub fn figure(show: Show, reel: Reel, role: Role) -> Html {
   doings = activity.activities(show, role)
-  stances = List.filled_by(
-    show.ticks(),
-    tick => heading(show, role, tick) else show.pose(role, tick).facing,
-  )
+  stances = List.filled_by(show.ticks(), tick => {
+    // A look turns only the head.
+    if doings[tick] is :looking(_) { return show.pose(role, tick - 1).facing }
+    heading(show, role, tick) else show.pose(role, tick).facing
+  })
+
   body = reel.turning(angles_of(stances), """
     {limbs(show, reel, doings, -1)}{limbs(show, reel, doings, 1)}
     <ellipse cx='-2' rx='10.5' ry='17' fill='{ink.coat(role)}'/>

@@ -114,11 +114,19 @@ pub fn expect_same_show(scene_text: Str, words: Printout, svg: Str, has_cones: B
       screen.expect_badge(words, tick)
       screen.expect_cue_marks(words, tick)
       for role in Role.all {
+        screen.expect_posture(words, role, tick)
         screen.expect_label(words, role, tick)
         screen.expect_checks(scene, words, role, tick)
         expect screen.wedges(role).size == if has_cones { 1 } else { 0 }
         if has_cones { screen.expect_cone(rows, words, role, tick) }
       }
+    }
+
+    for role in Role.all.filter(role => words.is_look(role, tick)) {
+      // One label stays up from the tick before a look to the tick after it.
+      labels =
+        stops[tick - 1..tick + 2].map(stop => only(Screen(film, stop.0).bubbles(role)).element)
+      expect labels[0] == labels[1] == labels[2]
     }
 
     if tick > 0 {
@@ -219,6 +227,14 @@ fn Screen.expect_figures(self, words: Printout, tick: Int) {
     expect @square_at(@body(role)) == words.pose(role, tick).square
     expect noses.any(shape => @pose_of(shape) == words.pose(role, tick))
   }
+}
+
+// The head is bent forward only over a shoelace, and a look turns the head without the body.
+fn Screen.expect_posture(self, words: Printout, role: Role, tick: Int) {
+  (body, head) = (only(@filled("ellipse", ink.coat(role))), @filled("ellipse", nose)[Int(role)])
+  bend = (head.placement.x - body.placement.x).hypot(head.placement.y - body.placement.y)
+  expect (bend > rounding) == (words.doing(role, tick) == "tie a shoelace")
+  if words.is_look(role, tick) { expect @pose_of(body) == words.pose(role, tick - 1) }
 }
 
 // A shut door lies across the middle of its square, and an open one has swung out of it.
@@ -361,15 +377,19 @@ fn Screen.expect_cue_marks(self, words: Printout, tick: Int) {
     == words.cues.count(cue => cue.tick == tick)
 }
 
+fn Screen.bubbles(self, role: Role) -> List<Shape> {
+  @filled("rect", label_paper).filter(shape => shape.stroke == ink.coat(role))
+}
+
 fn Screen.expect_label(self, words: Printout, role: Role, tick: Int) {
-  bubbles = @filled("rect", label_paper).filter(shape => shape.stroke == ink.coat(role))
+  bubbles = @bubbles(role)
   expected: Text = match words.doing(role, tick) {
     "walk" | "turn" | "all done" => {
       expect bubbles.is_empty()
       return
     }
     "start" => words.name(role)
-    "tie a shoelace" => "shoelace"
+    "tie a shoelace" | "look left" | "look right" => "shoelace"
     "meet at last" => "{words.name(role.other())}!"
     else => words.doing(role, tick)
   }

@@ -89,6 +89,18 @@ test "a stroll among obstacles is drawn as its script says" {
   expect_true_picture(rehearsal.of_stroll(each(0..60)), has_cones: false)
 }
 
+test "so are dawdlers who look about" {
+  set_time_limit(120s)
+  var looks = 0
+  for seed in 0..20 {
+    played = rehearsal.of_stroll(seed, are_dawdling: true).with_looks()
+    expect_true_picture(played, has_cones: seed % 4 == 0)
+    looks += played.show.first.looks.size + played.show.second.looks.size
+  }
+
+  expect looks >= 100
+}
+
 test "a name on the bottom row of a plan with no outer wall doesn't cover the opening card" {
   scene = scene_of(["A...o....."] + List.filled(8, "..........") + ["....o....B"])
   film = Film.parse(svg(Show.new(scene, part_of("0,0,north"), part_of("9,9,south")), [], false))
