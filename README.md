@@ -11,6 +11,7 @@ can. It writes an animated SVG, which any browser plays, and a list of the close
 |-|-|
 | `-o FILE` | Saves the SVG and prints the list. Without it, the SVG is printed and the list goes to standard error. |
 | `--cones` | Draws what each neighbor can see. |
+| `--fidget` | Has a waiting neighbor look about now and then, as under "Waiting" below. |
 | `--script` | Adds a table of every tick to the list. A square is a column and a row, counted from 1. |
 | `--seed N` | May give another choreography, though two seeds can give the same one. The same seed always gives the same one. |
 | `--effort N` | Searches N times as hard, up to 255. That takes N times as long, and a very hard or very long scene can use N times several hundred MB. |
@@ -95,6 +96,17 @@ the close calls:
 The film shows each cue beneath its errand, marks it with a green diamond on the timeline, and
 freezes on it. If some cues couldn't all be kept even if walking took no time and nobody could see,
 the command exits with 1 and gives their lines.
+
+## Waiting
+
+A wait is an unbroken run of ticks on which a neighbor ties a shoelace while facing one way. An errand
+isn't one, and neither is "all done". With `--fidget`, the neighbor looks 90 degrees to their own left
+on a wait's 4th tick, to their right on its 8th, to the left on its 12th, and so on. A look lasts one
+tick, and the script calls it "look left" or "look right". There's none on a wait's last tick, and
+one that would show them the other neighbor is left out.
+
+Everyone's squares and errands are the same as without `--fidget`. The list and the film are of the
+show with its looks in it, so the close calls may differ.
 
 ## How they move and see
 

@@ -37,5 +37,5 @@ fn part_with_looks(show: Show, role: Role) -> Part {
 // The same show with its looks in it, which is checked like any other.
 pub fn with_looks(show: Show) -> Show {
   (first, second) = (part_with_looks(show, :first), part_with_looks(show, :second))
-  Show.new(show.scene, first, second) catch breach { panic("a look broke a rule: {breach}") }
+  Show.new(copy show.scene, first, second) catch breach { panic("a look broke a rule: {breach}") }
 }

@@ -5,6 +5,7 @@ import system
 import ./clash { Clash }
 import ./director { Budget }
 import ./draft { NoDraft }
+import ./fidget
 import ./itinerary { Unreachable }
 import ./near_miss
 import ./picture/film
@@ -19,6 +20,7 @@ data Options {
   // save the SVG here. Without this it's printed, and the list goes to standard error
   out: cli.File?,
   cones: Bool,         // draw what each neighbor can see
+  fidget: Bool,        // have a waiting neighbor look about now and then
   script: Bool,        // also list what each neighbor does on every tick
   seed: Int = 1,       // another number may give another choreography
   effort: Effort = 1,  // search N times as hard
@@ -116,7 +118,8 @@ fn deliver(out: Path?, svg: Str, words: Str) {
 fn run(options: Options) {
   refuse_to_overwrite(options.scene.path(), options.out?.path())
   scene = read_scene(options.scene.path())
-  show = choreograph(scene, options)
+  var show = choreograph(scene, options)
+  if options.fidget { show = fidget.with_looks(show) }
   misses = near_miss.find_all(show)
   var words = report.closest_calls(show, misses) + report.cues(show)
   if options.script { words.add("\n{report.script(show)}") }

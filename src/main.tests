@@ -475,3 +475,270 @@ test "cues run both ways, and on a tie the first neighbor's is listed first" wit
     expect run_command("- -o film.svg", input: scene_text) == CommandResult { stdout: list }
   })
 }
+
+fn expect_script(scene_text: Str, options: Str, script: Str) {
+  with_tool(() => {
+    expect run_command("- -o film.svg --script {options}".trim(), input: scene_text)
+      == CommandResult { stdout: script }
+  })
+}
+
+test "with --fidget a waiting neighbor looks left and then right, and without it never"
+    with scenarios {
+  scene_text = """
+    title The Bath
+    plan
+      #####
+      #A#B#
+      #####
+    neighbor Ada at A facing south
+      take a bath at A for 9
+    neighbor Bert at B facing south
+      run the tap at B for 2 after "take a bath"
+    """
+
+  expect_script(
+    scene_text,
+    "--fidget",
+    """
+      The Bath
+      12 ticks unseen, with 0 close calls. They never meet.
+
+      Cues
+      Tick 10: Bert begins "run the tap", 1 tick after Ada finishes "take a bath".
+
+      tick  Ada  facing  doing        Bert  facing  doing
+      0     2,2  south   start        4,2   south   start
+      1     2,2  south   take a bath  4,2   south   tie a shoelace
+      2     2,2  south   take a bath  4,2   south   tie a shoelace
+      3     2,2  south   take a bath  4,2   south   tie a shoelace
+      4     2,2  south   take a bath  4,2   east    look left
+      5     2,2  south   take a bath  4,2   south   tie a shoelace
+      6     2,2  south   take a bath  4,2   south   tie a shoelace
+      7     2,2  south   take a bath  4,2   south   tie a shoelace
+      8     2,2  south   take a bath  4,2   west    look right
+      9     2,2  south   take a bath  4,2   south   tie a shoelace
+      10    2,2  south   all done     4,2   south   run the tap
+      11    2,2  south   all done     4,2   south   run the tap
+
+      """,
+  )
+
+  expect_script(
+    scene_text,
+    "",
+    """
+      The Bath
+      12 ticks unseen, with 0 close calls. They never meet.
+
+      Cues
+      Tick 10: Bert begins "run the tap", 1 tick after Ada finishes "take a bath".
+
+      tick  Ada  facing  doing        Bert  facing  doing
+      0     2,2  south   start        4,2   south   start
+      1     2,2  south   take a bath  4,2   south   tie a shoelace
+      2     2,2  south   take a bath  4,2   south   tie a shoelace
+      3     2,2  south   take a bath  4,2   south   tie a shoelace
+      4     2,2  south   take a bath  4,2   south   tie a shoelace
+      5     2,2  south   take a bath  4,2   south   tie a shoelace
+      6     2,2  south   take a bath  4,2   south   tie a shoelace
+      7     2,2  south   take a bath  4,2   south   tie a shoelace
+      8     2,2  south   take a bath  4,2   south   tie a shoelace
+      9     2,2  south   take a bath  4,2   south   tie a shoelace
+      10    2,2  south   all done     4,2   south   run the tap
+      11    2,2  south   all done     4,2   south   run the tap
+
+      """,
+  )
+}
+
+test "a wait of four ticks has no look, and one of five does" with scenarios {
+  scene_text = """
+    title Taking Turns
+    plan
+      #####
+      #A#B#
+      #####
+    neighbor Ada at A facing north
+      sing at A for 4
+      bow at A for 1 after "applaud"
+    neighbor Bert at B facing west
+      applaud at B for 5 after "sing"
+    """
+
+  expect_script(
+    scene_text,
+    "--fidget",
+    """
+      Taking Turns
+      11 ticks unseen, with 0 close calls. They never meet.
+
+      Cues
+      Tick 5: Bert begins "applaud", 1 tick after Ada finishes "sing".
+      Tick 10: Ada begins "bow", 1 tick after Bert finishes "applaud".
+
+      tick  Ada  facing  doing           Bert  facing  doing
+      0     2,2  north   start           4,2   west    start
+      1     2,2  north   sing            4,2   west    tie a shoelace
+      2     2,2  north   sing            4,2   west    tie a shoelace
+      3     2,2  north   sing            4,2   west    tie a shoelace
+      4     2,2  north   sing            4,2   west    tie a shoelace
+      5     2,2  north   tie a shoelace  4,2   west    applaud
+      6     2,2  north   tie a shoelace  4,2   west    applaud
+      7     2,2  north   tie a shoelace  4,2   west    applaud
+      8     2,2  west    look left       4,2   west    applaud
+      9     2,2  north   tie a shoelace  4,2   west    applaud
+      10    2,2  north   bow             4,2   west    all done
+
+      """,
+  )
+}
+
+test "each wait starts afresh, with a look to the left" with scenarios {
+  scene_text = """
+    title The Recital
+    plan
+      #####
+      #A#B#
+      #####
+    neighbor Ada at A facing south
+      play the tuba at A for 13
+      play an encore at A for 8
+    neighbor Bert at B facing northeast
+      groan at B for 1 after "play the tuba" within 1
+      go to bed at B for 1 after "play an encore"
+    """
+
+  expect_script(
+    scene_text,
+    "--fidget",
+    """
+      The Recital
+      23 ticks unseen, with 0 close calls. They never meet.
+
+      Cues
+      Tick 14: Bert begins "groan", 1 tick after Ada finishes "play the tuba".
+      Tick 22: Bert begins "go to bed", 1 tick after Ada finishes "play an encore".
+
+      tick  Ada  facing  doing           Bert  facing     doing
+      0     2,2  south   start           4,2   northeast  start
+      1     2,2  south   play the tuba   4,2   northeast  tie a shoelace
+      2     2,2  south   play the tuba   4,2   northeast  tie a shoelace
+      3     2,2  south   play the tuba   4,2   northeast  tie a shoelace
+      4     2,2  south   play the tuba   4,2   northwest  look left
+      5     2,2  south   play the tuba   4,2   northeast  tie a shoelace
+      6     2,2  south   play the tuba   4,2   northeast  tie a shoelace
+      7     2,2  south   play the tuba   4,2   northeast  tie a shoelace
+      8     2,2  south   play the tuba   4,2   southeast  look right
+      9     2,2  south   play the tuba   4,2   northeast  tie a shoelace
+      10    2,2  south   play the tuba   4,2   northeast  tie a shoelace
+      11    2,2  south   play the tuba   4,2   northeast  tie a shoelace
+      12    2,2  south   play the tuba   4,2   northwest  look left
+      13    2,2  south   play the tuba   4,2   northeast  tie a shoelace
+      14    2,2  south   play an encore  4,2   northeast  groan
+      15    2,2  south   play an encore  4,2   northeast  tie a shoelace
+      16    2,2  south   play an encore  4,2   northeast  tie a shoelace
+      17    2,2  south   play an encore  4,2   northeast  tie a shoelace
+      18    2,2  south   play an encore  4,2   northwest  look left
+      19    2,2  south   play an encore  4,2   northeast  tie a shoelace
+      20    2,2  south   play an encore  4,2   northeast  tie a shoelace
+      21    2,2  south   play an encore  4,2   northeast  tie a shoelace
+      22    2,2  south   all done        4,2   northeast  go to bed
+
+      """,
+  )
+}
+
+test "someone who's all done doesn't look about" with scenarios {
+  scene_text = """
+    title Early to Bed
+    plan
+      #####
+      #A#B#
+      #####
+    neighbor Ada at A facing south
+      knit at A for 10
+    neighbor Bert at B facing south
+      yawn at B for 1
+    """
+
+  expect_script(
+    scene_text,
+    "--fidget",
+    """
+      Early to Bed
+      11 ticks unseen, with 0 close calls. They never meet.
+
+      tick  Ada  facing  doing  Bert  facing  doing
+      0     2,2  south   start  4,2   south   start
+      1     2,2  south   knit   4,2   south   yawn
+      2     2,2  south   knit   4,2   south   all done
+      3     2,2  south   knit   4,2   south   all done
+      4     2,2  south   knit   4,2   south   all done
+      5     2,2  south   knit   4,2   south   all done
+      6     2,2  south   knit   4,2   south   all done
+      7     2,2  south   knit   4,2   south   all done
+      8     2,2  south   knit   4,2   south   all done
+      9     2,2  south   knit   4,2   south   all done
+      10    2,2  south   knit   4,2   south   all done
+
+      """,
+  )
+}
+
+test "nor does someone on the last tick before they turn" with scenarios {
+  scene_text = """
+    title About Face
+    plan
+      #####
+      #A#B#
+      #####
+    neighbor Ada at A facing south
+      take a bath at A for 9
+    neighbor Bert at B facing north
+      run the tap at B for 1 facing south after "take a bath"
+    """
+
+  expect_script(
+    scene_text,
+    "--fidget",
+    """
+      About Face
+      11 ticks unseen, with 0 close calls. They never meet.
+
+      Cues
+      Tick 10: Bert begins "run the tap", 1 tick after Ada finishes "take a bath".
+
+      tick  Ada  facing  doing        Bert  facing  doing
+      0     2,2  south   start        4,2   north   start
+      1     2,2  south   take a bath  4,2   north   tie a shoelace
+      2     2,2  south   take a bath  4,2   north   tie a shoelace
+      3     2,2  south   take a bath  4,2   north   tie a shoelace
+      4     2,2  south   take a bath  4,2   west    look left
+      5     2,2  south   take a bath  4,2   north   tie a shoelace
+      6     2,2  south   take a bath  4,2   north   tie a shoelace
+      7     2,2  south   take a bath  4,2   north   tie a shoelace
+      8     2,2  south   take a bath  4,2   north   tie a shoelace
+      9     2,2  south   take a bath  4,2   east    tie a shoelace
+      10    2,2  south   all done     4,2   south   run the tap
+
+      """,
+  )
+}
+
+test "a refusal reads the same with --fidget" with scenarios {
+  hiding = next_door(["hide at A for 4 during \"search the flat\""], ["search the flat at B for 3"])
+  with_tool(() => {
+    expect run_command("- -o film.svg --script --fidget", input: "title Hide and Seek\n{hiding}")
+      == failure(1, "the cue on line 7 can't be kept")
+    for row in ["A#MB", "AM.B", "A+BM", "AQ#B"] {
+      refusal = run_command("-", input: errand.replace("AM#B", row))
+      expect refusal.exit_code != 0
+      expect run_command("- --fidget", input: errand.replace("AM#B", row)) == refusal
+    }
+  })
+}
+
+test "--help mentions --fidget" with scenarios {
+  with_tool(() => { expect run_command("--help").stdout.contains("--fidget") })
+}
