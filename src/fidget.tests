@@ -1,4 +1,6 @@
 import ./near_miss
+import ./proofreader
+import ./rehearsal { Rehearsal }
 import ./report
 import ./stage { part_of, scene_of }
 
@@ -74,4 +76,38 @@ test "a look can make a close call" {
   show = with_looks(bert_leaves_on(4))
   expect near_miss.find_all(show).map(miss => (miss.tick, report.what_if(show, miss)))
     == [(4, "Had Bert been 1 tick late, Ada would have seen Bert, 3 steps away.")]
+}
+
+// What the looks came to, over several shows.
+data Census { made: Int = 0, left_out: Int = 0, changed_lists: Int = 0 }
+
+fn Census.proofread(edit self, plain: Rehearsal) {
+  words = plain.with_looks().words
+  proofreader.expect_true_words(plain.scene_text, words, without_looks: plain.words)
+  if words.calls != plain.words.calls { @changed_lists += 1 }
+  for role in Role.all {
+    for (tick, _, _) in proofreader.looks_due(plain.words, role) {
+      if words.is_look(role, tick) { @made += 1 } else { @left_out += 1 }
+    }
+  }
+}
+
+test "dawdlers look about as the rule says, and every word about them is true" {
+  set_time_limit(120s)
+  var census = Census {}
+  for seed in 0..200 {
+    census.proofread(rehearsal.of_stroll(seed, are_dawdling: true))
+  }
+
+  expect census.made >= 500 and census.left_out >= 50 and census.changed_lists >= 10
+}
+
+test "so do those who wait for cues and meetings in random scenes" {
+  set_time_limit(120s)
+  var census = Census {}
+  for number in 0..300 {
+    census.proofread(rehearsal.of_sketch(101 * number, cue_chance: 0.6))
+  }
+
+  expect census.made >= 50 and census.left_out >= 10 and census.changed_lists >= 1
 }

@@ -726,6 +726,23 @@ test "nor does someone on the last tick before they turn" with scenarios {
   )
 }
 
+test "--fidget goes with the other options, and the picture and the words have its looks"
+    with scenarios {
+  set_time_limit(120s)
+  scene_text = visits
+    .replace("at B for 2", "at B for 2 after \"nap\"")
+    .replace("  post", "  nap at B for 20\n  post")
+  options = "- --script --cones --seed 3 --effort 2 -o a.svg"
+  with_tool(() => {
+    plain = Printout.parse(run_command(options, input: scene_text).stdout)
+    words = Printout.parse(run_command("{options} --fidget", input: scene_text).stdout)
+    picture = read_file("a.svg") else panic("the picture was saved")
+    expect words.tracks[0].doings.has("look right")
+    proofreader.expect_true_words(scene_text, words, without_looks: plain)
+    continuity.expect_same_show(scene_text, words, picture, has_cones: true)
+  })
+}
+
 test "a refusal reads the same with --fidget" with scenarios {
   hiding = next_door(["hide at A for 4 during \"search the flat\""], ["search the flat at B for 3"])
   with_tool(() => {

@@ -20,7 +20,8 @@ fn either_sees(rows: [Text], one: Pose, other: Pose) -> Bool {
   sight_model.sees(rows, one, other.square) or sight_model.sees(rows, other, one.square)
 }
 
-pub fn expect_true_words(scene_text: Str, words: Printout) {
+// For words that were printed with --fidget, give those that are printed `without_looks` too.
+pub fn expect_true_words(scene_text: Str, words: Printout, without_looks: Printout? = none) {
   (scene, rows) = (scene_file.parse(scene_text), rows_of(scene_text))
   unseen_ticks = words.ticks() - if scene.meeting is none { 0 } else { 1 }
   ending = if scene.meeting is none {
@@ -33,8 +34,12 @@ pub fn expect_true_words(scene_text: Str, words: Printout) {
   expect words.title == scene.title
   expect words.summary == "{unseen_ticks.with_noun("tick")} unseen, with {calls}. {ending}"
 
+  plain = without_looks else words
   for role in Role.all {
-    expect_true_track(rows, scene.neighbor(role), words.tracks[Int(role)], unseen_ticks)
+    expect_true_track(rows, scene.neighbor(role), plain.tracks[Int(role)], unseen_ticks)
+    if without_looks is not none {
+      expect words.tracks[Int(role)] == fidgeting(rows, plain, role)
+    }
   }
 
   for tick in 0..unseen_ticks {
@@ -126,6 +131,42 @@ fn expect_true_track(rows: [Text], neighbor: Neighbor, track: Track, unseen_tick
   }
 
   expect worked == work.size
+}
+
+// The looks that the rule asks of a script, whoever they'd see: a tick, a side and a facing for
+// each.
+pub fn looks_due(plain: Printout, role: Role) -> List<(Int, Str, Facing)> {
+  runs = List
+    .filled_by(plain.ticks(), tick => tick)
+    .chunks_by(tick => (plain.doing(role, tick), plain.pose(role, tick).facing))
+    .map(run => copy run)
+
+  var looks = List<(Int, Str, Facing)>()
+  for wait in runs.filter(run => plain.doing(role, run[0]) == "tie a shoelace") {
+    ahead = plain.pose(role, wait[0]).facing
+    var is_left = true
+    for count in 4..wait.size by 4 {
+      (dx, dy) = if is_left { (ahead.dy, -ahead.dx) } else { (-ahead.dy, ahead.dx) }
+      facing = Facing.all.first_where(way => (way.dx, way.dy) == (dx, dy)) else panic("it's a way")
+      looks.push((wait[count - 1], if is_left { "left" } else { "right" }, facing))
+      is_left = not is_left
+    }
+  }
+
+  looks
+}
+
+// What --fidget should make of a neighbor's columns of the script.
+fn fidgeting(rows: [Text], plain: Printout, role: Role) -> Track {
+  var track = copy plain.tracks[Int(role)]
+  for (tick, side, facing) in looks_due(plain, role) {
+    look = Pose { square: track.poses[tick].square, facing }
+    if sight_model.sees(rows, look, plain.pose(role.other(), tick).square) { continue }
+    track.poses[tick] = look
+    track.doings[tick] = "look {side}"
+  }
+
+  track
 }
 
 fn distance_of(words: Printout, call: Call) -> Int {
