@@ -122,7 +122,8 @@ pillar" or "Only a corner" just when taking away one such square would let the w
 ## How sure it is
 
 **Checked on every run.** The search only proposes a choreography, and a check has to accept it
-before anything is written. It's proved that whatever passes that check keeps these rules:
+before anything is written. With `--fidget`, it has to accept the show with its looks in it too. It's
+proved that whatever passes that check keeps these rules:
 - Neither neighbor sees the other before the meeting, or at all if there's none.
 - Both begin where the scene says, and facing as it says.
 - Both spend each errand's full time at its place, facing as it says, in order, before any meeting. An errand begins no sooner than the tick after arriving.
@@ -136,6 +137,7 @@ no choreography of such a scene could pass the first check. Which lines are list
 
 **Proved.**
 - Every cue is handed to the list and the picture with its errand's true first tick, and nothing else is. They're in order of tick, with the first neighbor's first on a tie. That none comes twice, the sentences and the drawing are only tested.
+- Adding looks changes nobody's square, no errand's ticks, and no facing but a look's, which is 90 degrees to its side. A wait has just the looks that are described above. Which ticks count as tying a shoelace, the words and the drawing are only tested.
 - Each near miss that's handed to the list or the picture comes before any meeting. With its delay it's a sighting, by its watcher and from its distance, and no shorter delay of either neighbor would be one on that tick. If its gag is that a door shuts, one has. The other gags, the words and the drawing are only tested.
 - The near misses that are found are at least 6 ticks apart, and some are found if the show has any. Which of a cluster is kept is only tested.
 - Ranking them orders them by delay and then by distance, and neither adds nor loses any.
@@ -151,8 +153,9 @@ The proofs say nothing of a run that crashes or never ends.
 - The search finds a choreography that passes the check, and calls a scene impossible only if it is. That's compared with trying everything on tiny plans, with cues and without.
 - Cues that clash are always found, and none that's listed could be left out. That's compared with trying every timing of a few errands.
 - Sight past walls, pillars and doors is compared with a separate slow model, in src/sight_model.tests, on random plans and for every two pillars in a small room.
+- Looks never fail the check, so a scene plays with `--fidget` if it plays without. For random shows, the script with looks is compared with one that's worked out from the script without.
 - The words are true. For the examples and for random scenes, src/proofreader.tests holds the printed script to the scene, and replays each listed call from it with the delay that's printed. It works out each cue's line from the script. It checks each "Only", or the lack of one, by rubbing out each square of the card's kind in turn.
-- The picture shows the same choreography. For such scenes, src/picture/continuity.tests plays the whole SVG, and compares the building, figures, doors, ghosts, glances, labels, cards, cues and cones with the printout on every tick. It uses a small player of its own, and not a browser.
+- The picture shows the same choreography. For such scenes, src/picture/continuity.tests plays the whole SVG, and compares the building, figures, postures, doors, ghosts, glances, labels, cards, cues and cones with the printout on every tick. It uses a small player of its own, and not a browser.
 - A label points at its neighbor, stays in the picture and covers no other lettering around the stage, in those pictures and on plans of up to 60 by 60 squares. An SVG can't measure its text, so a label's words are only known to fit it for ASCII in Liberation Serif.
 - Random scenes are read as they were meant, and a plan's rows line up as they do in an editor.
 

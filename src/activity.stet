@@ -40,6 +40,8 @@ fn disguise(show: Show, role: Role, start: Int, end: Int) -> Activity {
 
 // One for each tick.
 pub fn activities(show: Show, role: Role) -> List<Activity> {
+  claim result.size == show.ticks()
+
   var found = List<Activity>()
   for tick in 0..show.ticks() {
     activity = real_activity(show, role, tick) else continue

@@ -25,6 +25,9 @@ pub type Side = left | right
 
 // The facing that's 90 degrees to that side.
 pub fn Facing.turned(self, side: Side) -> Facing {
+  // South is down the page, and has east on its left.
+  claim (result.dx, result.dy) == if side == :left { (@dy, -@dx) } else { (-@dy, @dx) }
+
   Facing.all[(Int(self) + if side == :left { 6 } else { 2 }) % 8]
 }
 
