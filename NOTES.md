@@ -28,7 +28,7 @@
 - A neighbor who has finished stays in the building, and still mustn't see or be seen.
 - Standing still is shown as tying a shoelace, unless it's an errand, a turn of one or two ticks, a look, or the rest at the end of a show with no meeting. Someone tying a shoelace can still see.
 - A wait may be there only for a gag. Either neighbor may wait for a cue, even the one whose errand it names.
-- A late neighbor makes the same looks, but late. A look can make a close call or spoil one. Such a call is listed and frozen on like any other.
+- A late neighbor makes the same looks, but late. A look can make a close call or spoil one. One that it makes is listed and frozen on like any other.
 - In the film, a look turns only the head and its cone. The body keeps facing as it did, and the hands rest.
 - A cue is read only at the very end of an errand's line. So `look after "Tiddles" at A` has none, and a title that ends like a cue is just a title.
 - Cues that clash, given just the errands' order and lengths, are reported before any other reason for exit 1. One set is listed, in order of line, and it wouldn't clash if any of its cues were left out.
