@@ -121,6 +121,12 @@ pillar" or "Only a corner" just when taking away one such square would let the w
 
 ## How sure it is
 
+The proofs say nothing of a run that crashes or never ends. They also leave three jobs to tests, so
+a mistake in one of these could break any rule below:
+- **Reading the scene,** with its errands and cues. It's only proved that a plan's tiles and places are where its rows have them.
+- **Deciding what a wall, a pillar or a door hides.** Wherever a rule says "sees", it takes the program's word for that.
+- **Writing the list and the script, and drawing the picture.** The proofs are about the choreography, near misses and cues that those are made from.
+
 **Checked on every run.** The search only proposes a choreography, and a check has to accept it
 before anything is written. With `--fidget`, it has to accept the show with its looks in it too. It's
 proved that whatever passes that check keeps these rules:
@@ -132,22 +138,19 @@ proved that whatever passes that check keeps these rules:
 - They never share a square or pass through each other.
 - A meeting is the last tick. One of them is on its place and the other is on the next square, and each faces and sees the other.
 
-Cues are only said to clash after a second check, of the reasoning that found them. It's proved that
-no choreography of such a scene could pass the first check. Which lines are listed is only tested.
+Before cues are said to clash, a second check has to confirm it. It's proved that a scene which is
+refused that way can't be played by the rules above. Which lines are blamed is only tested.
 
 **Proved.**
-- Every cue is handed to the list and the picture with its errand's true first tick, and nothing else is. They're in order of tick, with the first neighbor's first on a tie. That none comes twice, the sentences and the drawing are only tested.
-- Adding looks changes nobody's square, no errand's ticks, and no facing but a look's, which is 90 degrees to its side. A wait has just the looks that are described above. Which ticks count as tying a shoelace, the words and the drawing are only tested.
-- Each near miss that's handed to the list or the picture comes before any meeting. With its delay it's a sighting, by its watcher and from its distance, and no shorter delay of either neighbor would be one on that tick. If its gag is that a door shuts, one has. The other gags, the words and the drawing are only tested.
-- The near misses that are found are at least 6 ticks apart, and some are found if the show has any. Which of a cluster is kept is only tested.
-- Ranking them orders them by delay and then by distance, and neither adds nor loses any.
-- With nothing but floor in the rectangle between them, a neighbor sees the other exactly when they're within 45 degrees of the nose, however far away. The rest of what a wall, a pillar or a door hides is only tested, and the other proofs take it as given.
-- When someone is seen, the line that sight finds enters nothing but floor between their two squares. The dotted glance is drawn along that line. Drawing it, ending it on the body (at its middle, if that's in view) and not squeezing between two corners that touch are only tested.
-- A square is found to be all that hides a neighbor only if they'd be seen with floor there. That one is found whenever there is one, and which card it makes, are only tested.
-- A plan's tiles and places are on the squares where its rows have them. Finding those rows in the file, and reading the rest of the scene, are only tested.
-- A neighbor is found to have no way to get somewhere only if no choreography of the scene could pass the check. The other reasons for calling a scene impossible are only tested.
-
-The proofs say nothing of a run that crashes or never ends.
+- With nothing but floor in the rectangle between them, a neighbor sees the other exactly when they're within 45 degrees of the nose, however far away.
+- Each listed near miss comes before any meeting. With its delay, its watcher would see the other from the stated distance. No shorter delay of either neighbor would be a sighting on that tick.
+- Listed near misses are at least 6 ticks apart, and are ranked by delay and then by distance. If the show has any, at least one is listed. Which ones, and how many, is only tested.
+- If a card says that a door shuts, the late neighbor would have been in a doorway that's now empty. The rest of choosing a card is only tested, including "just as another opens".
+- A square is found to be all that hides a neighbor only if they'd be seen with floor there. That a card says "Only" just when there's such a square of its kind is only tested.
+- The line for a dotted glance leads to the other's body, and crosses nothing but floor between their squares. Where it ends, and that it doesn't squeeze between two corners that touch, are only tested.
+- Every cue is listed with its errand's true first tick, and nothing else is. They're in order of tick, with the first neighbor's first on a tie. That none comes twice is only tested.
+- `--fidget` changes nobody's square and no errand's ticks. A wait has just the looks that "Waiting" describes, and no other facing changes. Which ticks count as tying a shoelace is only tested.
+- A neighbor is said to have no way to get somewhere only if the scene can't be played. Who and where, and the other reasons for calling a scene impossible, are only tested.
 
 **Only tested.**
 - The search finds a choreography that passes the check, and calls a scene impossible only if it is. That's compared with trying everything on tiny plans, with cues and without.
