@@ -68,3 +68,61 @@ I found three bugs, and no wrong choreography, false verdict, panic or lost file
 - **Should a label fit words that aren't ASCII?** README.md names the gap. The errand
   `ПОКОРМИТЬ ШУМНУЮ МЫШЬ` is 226 wide in a label of 186, so it runs out at both ends. It fits in
   lower case.
+
+## 2027-01-09, a second look, at 4067b7c
+
+I found one more bug, in the film, and no panic or lost file. The code is the same as in the review
+above, so its three bugs still stand. I didn't repeat its checks of the choreography.
+
+### What I tried
+- 600 random plots on the examples' plans, and the examples with 30 seeds each, for what the labels
+  cover in each freeze. For the plots, also what happens between ticks, and each listed delay
+  replayed from the start. I looked at the frames that are named below in Chromium.
+- 200 of those plots against a build of 9aba9d1, from before `--fidget`. Without the option, the list,
+  the script and the film are the same to the byte. So are the examples on one core and on four.
+- 3,000 tiny scenes, with plans one square wide, no outer wall, runs of doors, no errands, or errands
+  called "tie a shoelace" and "look left". Each film was sound XML, with its key times in order.
+- Rooms of up to 45 by 45 squares joined by one corridor, a nap that blocks that corridor with each
+  kind of cue, and `--cones` among 1,800 pillars. All played, the last in 56 s.
+- No-break and other odd spaces, joiners, curly quotes, UTF-16, odd numbers and the extreme seeds.
+  Each played or was refused with exit 2. `--out` through a link, from four runs at once, and with a
+  refusal or an interrupt, which both leave the old picture alone.
+
+### Bugs
+**1. A label can hide the other neighbor, or the ghost, for the whole freeze on a close call.**
+- Input: the plan of examples/the-note.farce, with no meeting and these errands:
+
+      neighbor Ada at A
+        feed the parrot at A
+        hunt for her glasses at P for 10
+      neighbor Bert at B
+        fetch the coal at B for 10 facing northeast
+
+- Right answer: in the freeze on tick 28, which is the closest call, Bert can be seen on 17,3, just
+  behind Ada on 18,4. The film stops so that the audience can see how near he is.
+- What it did: Ada's label, "hunt for her glasses", is drawn over him, and little but the tip of his
+  nose shows. The card talks of Bert, and the stage seems to hold only Ada and a ghost.
+- A second input: `examples/wash-day.farce --seed 26`, unchanged. README.md says that a freeze "shows
+  a ghost where the late one would have been". On tick 119, Ada's "shoelace" covers all of Bert's
+  ghost but a few dashes at its edge.
+- Of the 600 plots, 34 had a freeze with a label over the middle of the other neighbor, usually on
+  the first or second call in the list, and 11 had one over the ghost's.
+
+### For the owner to decide
+- **Should one neighbor look straight at the other between ticks?** NOTES.md says that a cone "may
+  brush" the other, but it's often more. In examples/the-note.farce with `--cones`, halfway from tick
+  14 to 15, Bert's nose is on Ada's hat and she's in the middle of his cone. That leads into the
+  closest call, and wash day's closest has the same move. In 227 of the 600 plots, there's a step
+  halfway through which one is within 3 squares of the other and 30 degrees of their nose, with no
+  wall or pillar between.
+- **Should a call be listed if its delay would have ended the farce long before?** NOTES.md allows it,
+  but README.md doesn't mention it, and it's the usual case. Wash day's second call says that with Ada
+  1 tick late, she'd have seen Bert on tick 118. With that delay they'd have been found out by tick 31.
+  At least 2,417 of the plots' 3,901 calls would have had a sighting 6 or more ticks sooner.
+- **Should the picture grow for a big scene?** With 12 errands each on the plan of
+  examples/the-note.farce, the errand lists are lettered under 7 high in a picture that's 1280 wide,
+  and with 20 each about 4. On a plan of 200 by 150 squares a neighbor is under 4 across. In that
+  show of 1,000 ticks, three of the timeline's six numbers were hidden under the others.
+- **Should the ghost leave before "The End"?** After a close call on the last tick, the ghost and its
+  glance stay up through "And they never knew." That happened in 30 of the 2,240 tiny shows, and in
+  none of the 600 plots.
