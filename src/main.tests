@@ -3,6 +3,7 @@ import server/scenarios { CommandResult, read_file, run_command, start_command }
 import ./picture/continuity
 import ./printout { Printout }
 import ./proofreader
+import ./rehearsal
 
 const errand = """
   plan
@@ -758,4 +759,57 @@ test "a refusal reads the same with --fidget" with scenarios {
 
 test "--help mentions --fidget" with scenarios {
   with_tool(() => { expect run_command("--help").stdout.contains("--fidget") })
+}
+
+test "a label doesn't hide the neighbor who's just behind its owner in a close call"
+    with scenarios {
+  set_time_limit(120s)
+  scene_text = """
+    plan
+      ###################
+      #A..#....M....#..B#
+      #...+..o...o..+...#
+      #K..#.........#..P#
+      ##+###+#####+###+##
+      #.................#
+      ###################
+    neighbor Ada at A
+      feed the parrot at A
+      hunt for her glasses at P for 10
+    neighbor Bert at B
+      fetch the coal at B for 10 facing northeast
+    """
+
+  list = """
+    Forever Just Missing Each Other
+    41 ticks unseen, with 4 close calls. They never meet.
+
+     1. Tick 28: Ada is looking the other way.
+        Had Bert been 1 tick late, Ada would have seen Bert, 1 step away.
+
+     2. Tick 15: Only a pillar stands between them.
+        Had Ada been 1 tick late, Bert would have seen Ada, 4 steps away.
+
+     3. Tick 21: One door closes just as another opens.
+        Had Bert been 1 tick late, Bert would have seen Ada, 4 steps away.
+
+     4. Tick 9: A corner hides Bert.
+        Had Bert been 1 tick late, Ada would have seen Bert, 7 steps away.
+
+    """
+
+  with_tool(() => {
+    expect run_command("- -o film.svg", input: scene_text) == CommandResult { stdout: list }
+    picture = read_file("film.svg") else panic("the picture was saved")
+    continuity.expect_nobody_covered_on(picture, 28)
+  })
+}
+
+test "nor does a label hide the ghost on wash day" with scenarios {
+  set_time_limit(120s)
+  with_tool(() => {
+    shown = run_command("- --seed 26", input: rehearsal.wash_day)
+    expect shown.stderr.contains(". Tick 119: ")
+    continuity.expect_nobody_covered_on(shown.stdout, 119)
+  })
 }

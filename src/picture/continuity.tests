@@ -428,6 +428,44 @@ fn Screen.corners_of(self, shape: Shape) -> (Placement, Placement) {
   (start, start.moved(@film.number(shape, "width") + edge, @film.number(shape, "height") + edge))
 }
 
+// The top left and bottom right corners of the box around an ellipse or a circle.
+fn Screen.corners_around(self, shape: Shape) -> (Placement, Placement) {
+  middle = shape.placement.moved(@film.number(shape, "cx"), @film.number(shape, "cy"))
+  radius = @film.number(shape, "r")
+  (long, short) = (@film.number(shape, "rx") + radius, @film.number(shape, "ry") + radius)
+  (cos, sin) = (middle.angle.to_radians().cos(), middle.angle.to_radians().sin())
+  (across, down) = ((long * cos).hypot(short * sin), (long * sin).hypot(short * cos))
+  upright = Placement { ..middle, angle: 0.0 }
+  (upright.moved(-across, -down), upright.moved(across, down))
+}
+
+fn overlap(one: (Placement, Placement), other: (Placement, Placement)) -> Bool {
+  one.0.x < other.1.x and other.0.x < one.1.x and one.0.y < other.1.y and other.0.y < one.1.y
+}
+
+// The box around each part of the neighbors and the ghost. Only they have ellipses, and each of
+// their circles moves with one.
+fn Screen.body_parts(self) -> List<(Placement, Placement)> {
+  ellipses = @shapes.filter(shape => shape.name == "ellipse")
+  circles = @shapes.filter(shape => {
+    shape.name == "circle" and ellipses.any(ellipse => ellipse.placement == shape.placement)
+  })
+
+  (ellipses + circles).map(part => @corners_around(part))
+}
+
+fn Screen.expect_nobody_covered(self) {
+  parts = @body_parts()
+  for bubble in @filled("rect", label_paper) {
+    expect not parts.any(part => overlap(part, @corners_of(bubble)))
+  }
+}
+
+pub fn expect_nobody_covered_on(svg: Str, tick: Int) {
+  film = Film.parse(svg)
+  Screen(film, film.stops_of(Screen(film, 0.0).marker())[tick].0).expect_nobody_covered()
+}
+
 // The title is above the label, the card below it and the errand lists to its right, and they're
 // all in the picture.
 fn Screen.expect_clear_of_lettering(self, bubble: Shape) {
