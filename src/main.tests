@@ -800,16 +800,21 @@ test "a label doesn't hide the neighbor who's just behind its owner in a close c
 
   with_tool(() => {
     expect run_command("- -o film.svg", input: scene_text) == CommandResult { stdout: list }
-    picture = read_file("film.svg") else panic("the picture was saved")
-    continuity.expect_nobody_covered_on(picture, 28)
+    shown = run_command("- --script", input: scene_text)
+    continuity.expect_same_show(scene_text, Printout.parse(shown.stderr), shown.stdout, false)
   })
 }
 
 test "nor does a label hide the ghost on wash day" with scenarios {
   set_time_limit(120s)
   with_tool(() => {
-    shown = run_command("- --seed 26", input: rehearsal.wash_day)
+    shown = run_command("- --script --seed 26", input: rehearsal.wash_day)
     expect shown.stderr.contains(". Tick 119: ")
-    continuity.expect_nobody_covered_on(shown.stdout, 119)
+    continuity.expect_same_show(
+      rehearsal.wash_day,
+      Printout.parse(shown.stderr),
+      shown.stdout,
+      false,
+    )
   })
 }

@@ -113,6 +113,7 @@ pub fn expect_same_show(scene_text: Str, words: Printout, svg: Str, has_cones: B
       screen.expect_card(scene, call, cue, is_over)
       screen.expect_badge(words, tick)
       screen.expect_cue_marks(words, tick)
+      if call is not none or cue is not none { screen.expect_nobody_covered() }
       for role in Role.all {
         screen.expect_posture(words, role, tick)
         screen.expect_label(words, role, tick)
@@ -459,11 +460,6 @@ fn Screen.expect_nobody_covered(self) {
   for bubble in @filled("rect", label_paper) {
     expect not parts.any(part => overlap(part, @corners_of(bubble)))
   }
-}
-
-pub fn expect_nobody_covered_on(svg: Str, tick: Int) {
-  film = Film.parse(svg)
-  Screen(film, film.stops_of(Screen(film, 0.0).marker())[tick].0).expect_nobody_covered()
 }
 
 // The title is above the label, the card below it and the errand lists to its right, and they're

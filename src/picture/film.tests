@@ -101,6 +101,31 @@ test "so are dawdlers who look about" {
   expect looks >= 100
 }
 
+// Ada is busy in the middle of a hall. Bert comes to this square, and begins there on his cue.
+fn passing_by(words: Str, column: Int, row: Int) -> Rehearsal {
+  var rows = List.filled(7, ".".repeat(13))
+  (rows[0], rows[3]) = ("B............", "......A......")
+  rows[row] = "{rows[row][..column]}M{rows[row][column + 1..]}"
+  scene_text = """
+    plan
+      {rows.join("\n  ")}
+    neighbor Ada at A
+      {words} at A for 30
+    neighbor Bert at B
+      wave at M for 1 during "{words}"
+    """
+
+  rehearsal.of_example(scene_text)
+}
+
+test "no label covers someone who stops for a cue on any square near its owner" {
+  set_time_limit(120s)
+  (column, row) = (each(2, 5, 6, 7, 10), each(1, 2, 3, 4, 5))
+  if (column, row) == (6, 3) { return }
+  words = each("hum", "look high and low for the key to the coal cellar")
+  expect_true_picture(passing_by(words, column, row), has_cones: false)
+}
+
 test "a name on the bottom row of a plan with no outer wall doesn't cover the opening card" {
   scene = scene_of(["A...o....."] + List.filled(8, "..........") + ["....o....B"])
   film = Film.parse(svg(Show.new(scene, part_of("0,0,north"), part_of("9,9,south")), [], false))
