@@ -17,6 +17,7 @@
 11. With the same scene, seed and effort, `--fidget` changes nobody's square on any tick, and no errand's ticks.
 12. A scene plays with `--fidget` exactly when it plays without, and a refusal reads the same.
 13. Without `--fidget`, nobody looks about: the option leaves no trace in the list or the film.
+14. In a freeze, on a close call or a cue, no label covers a neighbor or the ghost.
 
 ## Other rules
 - Sight is 45 degrees to each side, at any range. A body fills the middle half of its square each way, and any glimpse of it counts, however thin. The figures are drawn a little wider, so a cone may touch a shoulder's tip.
@@ -42,6 +43,7 @@
 - A dotted glance runs straight from the middle of the watcher's square to a part of the other's body that would have been in view, with both placed as they'd be with the delay. It ends at the body's middle if that's in view, and may graze a corner.
 - The list is ordered by delay, and then by distance. The picture lists the first 6, and the printed list has them all.
 - A label stays inside the picture, points at its neighbor, and covers none of the title, the card or the errand lists. If one on the plan's top or bottom row needs more room for that, the picture grows taller.
+- A label that would cover someone in a freeze moves for just that freeze, and keeps off the other label. It slides aside, or else goes to its neighbor's other side, or else steps out. The tip of its tail may still touch its own neighbor.
 - For the sake of near misses, a show may run a quarter longer than the first way that's found, plus 12 ticks.
 - A show of more than about 1,600 ticks gets a narrower search for near misses, so one of tens of thousands may have few.
 - If the search for a first way outgrows its `--effort`, the command says that it gave up, and not that the scene is impossible.

@@ -117,7 +117,8 @@ of the nose, as far as a wall, a pillar or a shut door. A door is open while som
 A near miss is a tick that would have been a sighting if one neighbor had been running 1 to 3 ticks
 late. The film freezes on each, and shows a ghost where the late one would have been, with a dotted
 glance from the watcher to a part of the other that would have been in view. A card says "Only a
-pillar" or "Only a corner" just when taking away one such square would let the watcher see.
+pillar" or "Only a corner" just when taking away one such square would let the watcher see. A label
+that would cover a neighbor or the ghost moves aside for the freeze, or steps out if there's no room.
 
 ## How sure it is
 
@@ -160,6 +161,7 @@ refused that way can't be played by the rules above. Which lines are blamed is o
 - The words are true. For the examples and for random scenes, src/proofreader.tests holds the printed script to the scene, and replays each listed call from it with the delay that's printed. It works out each cue's line from the script. It checks each "Only", or the lack of one, by rubbing out each square of the card's kind in turn.
 - The picture shows the same choreography. For such scenes, src/picture/continuity.tests plays the whole SVG, and compares the building, figures, postures, doors, ghosts, glances, labels, cards, cues and cones with the printout on every tick. It uses a small player of its own, and not a browser.
 - A label points at its neighbor, stays in the picture and covers no other lettering around the stage, in those pictures and on plans of up to 60 by 60 squares. An SVG can't measure its text, so a label's words are only known to fit it for ASCII in Liberation Serif.
+- In every freeze of those pictures, no label covers any part of a neighbor or the ghost.
 - Random scenes are read as they were meant, and a plan's rows line up as they do in an editor.
 
 The search is a heuristic, so there may be a funnier show than the one that it finds.

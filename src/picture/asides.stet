@@ -2,12 +2,13 @@
 import markup
 import /src/activity { Activity }
 import /src/near_miss { NearMiss }
+import /src/on_cue { OnCue }
 import /src/plan { Plan, Square }
 import /src/scene { Role }
 import /src/show { Show }
 import /src/sight
 import ./ink { Lettering, black, side }
-import ./reel { Reel }
+import ./reel { Reel, Span }
 
 const shoe: Html = """
   <path d='M-11 -5h8l3 4q11 1 11 6v2h-22z' fill='#8a5a32' stroke='#231b16' stroke-width='1.2' stroke-linejoin='round'/>
@@ -16,80 +17,202 @@ const shoe: Html = """
   </path>
   """
 
-// `top` and `bottom` are in the stage's units, and may lie beyond the plan.
-data Bubble { top: Int, bottom: Int, drawing: Html }
+// How far a figure can reach from the middle of its square, which it does to bend over a shoelace.
+const figure_reach = 25
 
-// A label for someone who's standing still on `tick`. It goes on the side away from the other.
-fn bubble(show: Show, role: Role, tick: Int, words: Str, icon: Html? = none) -> Bubble {
-  plan = show.scene.plan
-  (own, other) = (show.pose(role, tick).square, show.pose(role.other(), tick).square)
-  is_above = own.y < other.y or (own.y == other.y and role == :first)
-  (x, y) = ink.middle_of(own)
+// A label that's slid aside still reaches this far past the middle of its tail.
+const tail_room = 14
+
+// It's in the stage's units, and may lie beyond the plan.
+data Area { left: Int, top: Int, right: Int, bottom: Int }
+
+fn Area.overlaps(self, other: Area) -> Bool {
+  @left < other.right and other.left < @right and @top < other.bottom and other.top < @bottom
+}
+
+fn area_of_figure(square: Square) -> Area {
+  (x, y) = ink.middle_of(square)
+  Area {
+    left: x - figure_reach,
+    top: y - figure_reach,
+    right: x + figure_reach,
+    bottom: y + figure_reach,
+  }
+}
+
+// What a label says, and whose it is. Its owner stands on `square` for as long as it's up.
+data Caption { role: Role, square: Square, words: Text, icon: Html? = none }
+
+// A caption in one place. `area` leaves out the tail, which only leads to the owner.
+data Bubble { area: Area, drawing: Html }
+
+// `slide` is 0 to center it on its owner, and -1 or 1 to go as far left or right as its tail
+// allows.
+fn Caption.bubble(self, plan: Plan, is_above: Bool, slide: Int = 0) -> Bubble {
+  (x, y) = ink.middle_of(@square)
   middle = if is_above { y - 39 } else { y + 39 }
   tail = if is_above { 9 } else { -9 }
 
-  icon_width = if icon is none { 0 } else { 28 }
-  guess = ink.text_width(words, 15)
+  icon_width = if @icon is none { 0 } else { 28 }
+  guess = ink.text_width(@words, 15)
   words_width = min(guess, 7 * side)
   width = words_width + icon_width + 16
 
   // It stays over the stage if it can.
-  left = max(min(x - width / 2, plan.width * side - width), 0)
+  wanted = x - width / 2 + slide * max(width / 2 - tail_room, 0)
+  left = max(min(wanted, plan.width * side - width), 0)
 
   // Wide letters may use the padding, and shrink if they'd still run out of the bubble.
-  max_width = min(words_width, guess * (words_width + 16) / max(ink.close_text_width(words, 15), 1))
+  max_width =
+    min(words_width, guess * (words_width + 16) / max(ink.close_text_width(@words, 15), 1))
   style = Lettering { size: 15, max_width, color: black, anchor: :middle }
-  picture: Html = if icon is some(sketch) {
+  picture: Html = if @icon is some(sketch) {
     "<g transform='translate({left + 20} {middle + 1})'>{sketch}</g>"
   } else {
     ""
   }
 
   drawing: Html = """
-    <path d='M{x - 6} {middle + tail}l6 {tail + tail / 2}l6 {-tail - tail / 2}z' fill='{ink.coat(role)}'/>
-    <rect x='{left}' y='{middle - 13}' width='{width}' height='26' rx='10' fill='#fffdf6' stroke='{ink.coat(role)}' stroke-width='2'/>
-    {picture}{ink.write(words, left + (width + icon_width) / 2, middle + 5, style)}
+    <path d='M{x - 6} {middle + tail}l6 {tail + tail / 2}l6 {-tail - tail / 2}z' fill='{ink.coat(@role)}'/>
+    <rect x='{left}' y='{middle - 13}' width='{width}' height='26' rx='10' fill='#fffdf6' stroke='{ink.coat(@role)}' stroke-width='2'/>
+    {picture}{ink.write(@words, left + (width + icon_width) / 2, middle + 5, style)}
     """
 
-  Bubble { top: middle - 14, bottom: middle + 14, drawing }
+  area = Area { left: left - 1, top: middle - 14, right: left + width + 1, bottom: middle + 14 }
+  Bubble { area, drawing }
 }
 
-fn label(show: Show, role: Role, tick: Int, doing: Activity) -> Bubble? {
-  neighbor = show.scene.neighbor(role)
+fn caption_of(show: Show, role: Role, tick: Int, doing: Activity) -> Caption? {
+  (neighbor, square) = (show.scene.neighbor(role), show.pose(role, tick).square)
   match doing {
-    :starting => bubble(show, role, tick, neighbor.name)
-    :errand(index) => bubble(show, role, tick, neighbor.errands[index].what)
-    :tying_shoelace | :looking(_) => bubble(show, role, tick, "shoelace", shoe)
-    :meeting => bubble(show, role, tick, "{show.scene.neighbor(role.other()).name}!")
+    :starting => Caption { role, square, words: neighbor.name }
+    :errand(index) => Caption { role, square, words: neighbor.errands[index].what }
+    :tying_shoelace | :looking(_) => Caption { role, square, words: "shoelace", icon: shoe }
+    :meeting => Caption { role, square, words: "{show.scene.neighbor(role.other()).name}!" }
     :walking | :turning | :finished => none
   }
 }
 
-// Each bubble, with the tick when it comes up and the tick when it's gone.
-fn bubbles(show: Show, role: Role) -> List<(Int, Int, Bubble)> {
-  var found = List<(Int, Int, Bubble)>(), tick = 0
+// Where a label goes for one freeze, to keep off someone. With no bubble, it steps out.
+data Dodge { freeze: Span, bubble: Bubble? }
+
+// It's up from tick `start` to tick `end`, and in its `usual` place unless it's dodging.
+data Label {
+  caption: Caption,
+  start: Int,
+  end: Int,
+  is_above: Bool,
+  usual: Bubble,
+  dodges: List<Dodge> = [],
+}
+
+// Each label goes on the side away from the other neighbor, as they stand when it comes up.
+fn labels_of(show: Show, role: Role) -> List<Label> {
+  var found = List<Label>(), tick = 0
 
   // A shoelace's label stays up through a look.
   doings = activity.activities(show, role)
   for run in doings.chunks_by(doing => if doing is :looking(_) { :tying_shoelace } else { doing }) {
-    if label(show, role, tick, run[0]) is some(shown) { found.push((tick, tick + run.size, shown)) }
+    if caption_of(show, role, tick, run[0]) is some(caption) {
+      (own, other) = (caption.square, show.pose(role.other(), tick).square)
+      is_above = own.y < other.y or (own.y == other.y and role == :first)
+      usual = caption.bubble(show.scene.plan, is_above)
+      found.push(Label { caption, start: tick, end: tick + run.size, is_above, usual })
+    }
+
     tick += run.size
   }
 
   found
 }
 
-pub fn labels(show: Show, reel: Reel, role: Role) -> Html {
-  Html.join(bubbles(show, role).map(((start, end, shown)) => reel.shown(start, end, shown.drawing)))
+// Another place for the label that's clear of all that's `taken`, on its own side if there's one.
+fn Label.elsewhere(self, plan: Plan, taken: [Area]) -> Bubble? {
+  for is_above in [@is_above, not @is_above] {
+    for slide in [0, -1, 1] {
+      bubble = @caption.bubble(plan, is_above, slide)
+      if not taken.any(area => area.overlaps(bubble.area)) { return bubble }
+    }
+  }
+
+  none
+}
+
+data Freeze { tick: Int, span: Span, ghost: Square? = none }
+
+// Those for close calls and those for cues, in order.
+fn freezes_of(show: Show, misses: [NearMiss], cues: [OnCue], reel: Reel) -> List<Freeze> {
+  var found = misses.map(miss => Freeze {
+    tick: miss.tick,
+    span: reel.gag_freeze(miss.tick),
+    ghost: miss.pose_if_late(show, miss.late).square,
+  })
+
+  for index, cue in cues {
+    found.push(Freeze { tick: cue.tick, span: reel.cue_freeze(index) })
+  }
+
+  found.sorted_by(freeze => freeze.span.start)
+}
+
+// Each neighbor's labels, in order.
+pub type Labels { by_role: [List<Label>; 2] }
+
+pub fn Labels.new(show: Show, misses: [NearMiss], cues: [OnCue], reel: Reel) -> Labels {
+  var labels = Labels { by_role: [labels_of(show, :first), labels_of(show, :second)] }
+  for freeze in freezes_of(show, misses, cues, reel) { labels.make_way(show, freeze) }
+  labels
+}
+
+// Has any label that would cover someone in this freeze dodge them, and the other label too.
+fn Labels.make_way(edit self, show: Show, freeze: Freeze) {
+  var figures = Role.all.map(role => area_of_figure(show.pose(role, freeze.tick).square))
+  if freeze.ghost is some(square) { figures.push(area_of_figure(square)) }
+
+  var taken = copy figures, in_the_way = List<(Int, Int)>()
+  for role, labels in @by_role {
+    index = labels.partition_point(label => label.end <= freeze.tick)
+    label = labels.get(index) else continue
+    if label.start > freeze.tick { continue }
+    if figures.any(figure => figure.overlaps(label.usual.area)) {
+      in_the_way.push((role, index))
+    } else {
+      taken.push(label.usual.area)
+    }
+  }
+
+  for (role, index) in in_the_way {
+    edit label = @by_role[role][index]
+    bubble = label.elsewhere(show.scene.plan, taken)
+    if bubble is some(moved) { taken.push(moved.area) }
+    label.dodges.push(Dodge { freeze: freeze.span, bubble })
+  }
+}
+
+pub fn Labels.drawing(self, reel: Reel, role: Role) -> Html {
+  var parts = List<Html>()
+  for label in @by_role[Int(role)] {
+    breaks = label.dodges.map(dodge => dodge.freeze)
+    parts.push(reel.shown(label.start, label.end, label.usual.drawing, breaks))
+    for dodge in label.dodges {
+      if dodge.bubble is some(moved) {
+        parts.push(reel.shown_during([dodge.freeze], moved.drawing))
+      }
+    }
+  }
+
+  Html.join(parts)
 }
 
 // How far the labels stick out above the plan and below it, in the stage's units.
-pub fn overhang(show: Show) -> (Int, Int) {
+pub fn Labels.overhang(self, plan: Plan) -> (Int, Int) {
   var above = 0, below = 0
-  for role in Role.all {
-    for (_, _, shown) in bubbles(show, role) {
-      above = max(above, -shown.top)
-      below = max(below, shown.bottom - show.scene.plan.height * side)
+  for labels in @by_role {
+    for label in labels {
+      for area in label.dodges.filter_map(dodge => dodge.bubble?.area) + [label.usual.area] {
+        above = max(above, -area.top)
+        below = max(below, area.bottom - plan.height * side)
+      }
     }
   }
 

@@ -133,7 +133,7 @@ pub fn title_cards(show: Show, misses: [NearMiss], cues: [OnCue], reel: Reel, wi
   backing: Html = "<rect x='6' y='6' width='{width - 12}' height='{title_card_height - 12}' rx='6' fill='#15100c' stroke='{gold}' stroke-width='.7'/>"
   on_cues = List.filled_by(cues.size, index => {
     card = lettered("Right on cue.", report.cue_sentence(show, cues[index]), width)
-    reel.shown_on_cue(index, "{backing}{card}")
+    reel.shown_during([reel.cue_freeze(index)], "{backing}{card}")
   })
 
   """

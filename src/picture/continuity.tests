@@ -19,6 +19,7 @@ const label_paper = "#fffdf6"
 const card_backing = "#15100c"
 const badge_radius = 11.0
 const side = 40.0
+const nose_reach = 24.5
 const freeze_seconds = 1.7
 
 // A part of the film that's only just longer than the rounding of its times.
@@ -113,10 +114,16 @@ pub fn expect_same_show(scene_text: Str, words: Printout, svg: Str, has_cones: B
       screen.expect_card(scene, call, cue, is_over)
       screen.expect_badge(words, tick)
       screen.expect_cue_marks(words, tick)
-      if call is not none or cue is not none { screen.expect_nobody_covered() }
+      is_frozen = call is not none or cue is not none
+      if is_frozen { screen.expect_nobody_covered() }
       for role in Role.all {
         screen.expect_posture(words, role, tick)
-        screen.expect_label(words, role, tick)
+        if is_frozen {
+          screen.expect_label_in_freeze(Screen(film, arrival - instant), words, role, tick)
+        } else {
+          screen.expect_label(words, role, tick)
+        }
+
         screen.expect_checks(scene, words, role, tick)
         expect screen.wedges(role).size == if has_cones { 1 } else { 0 }
         if has_cones { screen.expect_cone(rows, words, role, tick) }
@@ -124,9 +131,11 @@ pub fn expect_same_show(scene_text: Str, words: Printout, svg: Str, has_cones: B
     }
 
     for role in Role.all.filter(role => words.is_look(role, tick)) {
-      // One label stays up from the tick before a look to the tick after it.
-      labels =
-        stops[tick - 1..tick + 2].map(stop => only(Screen(film, stop.0).bubbles(role)).element)
+      // One label stays up from the tick before a look to the tick after it, but for freezes.
+      labels = stops[tick - 1..tick + 2].map(stop => {
+        only(Screen(film, stop.0 - instant).bubbles(role)).element
+      })
+
       expect labels[0] == labels[1] == labels[2]
     }
 
@@ -406,6 +415,38 @@ fn Screen.expect_label(self, words: Printout, role: Role, tick: Int) {
   expect (rounded(y) - owner.y).abs() == 1
   @expect_tail(bubble, owner)
   @expect_clear_of_lettering(bubble)
+}
+
+// A label only leaves the place that it had just `before` a freeze if it's in someone's way. It
+// then keeps off the other label too, and only steps out if there's no room right above or below
+// its owner.
+fn Screen.expect_label_in_freeze(self, before: Screen, words: Printout, role: Role, tick: Int) {
+  before.expect_label(words, role, tick)
+  usual = before.bubbles(role).first() else return @expect_label(words, role, tick)
+
+  others = @bubbles(role.other()).map(bubble => @corners_of(bubble))
+  if @bubbles(role).first() is some(bubble) {
+    @expect_label(words, role, tick)
+    if bubble.element == usual.element { return }
+    expect not others.any(other => overlap(other, @corners_of(bubble)))
+  } else {
+    (start, end) = @corners_of(usual)
+    across = 2.0 * (@body(role).y - @middle_of(usual).y) / start.scale
+    opposite = (start.moved(0.0, across), end.moved(0.0, across))
+    expect @is_near_someone(opposite) or others.any(other => overlap(other, opposite))
+  }
+
+  expect @is_near_someone(@corners_of(usual))
+}
+
+// Whether a neighbor or the ghost could reach into this box, by bending over a shoelace.
+fn Screen.is_near_someone(self, box: (Placement, Placement)) -> Bool {
+  @shapes
+    .filter(shape => shape.name == "ellipse" and @film.number(shape, "ry") == 17.0)
+    .any(body => {
+      middle = Placement { ..body.placement, angle: 0.0 }
+      overlap(box, (middle.moved(-nose_reach, -nose_reach), middle.moved(nose_reach, nose_reach)))
+    })
 }
 
 // The tail starts in the bubble, and its tip is in the owner's square.

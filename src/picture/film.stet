@@ -5,7 +5,7 @@ import /src/on_cue
 import /src/plan { Plan }
 import /src/scene { Role }
 import /src/show { Show }
-import ./asides
+import ./asides { Labels }
 import ./cards
 import ./cast
 import ./cones
@@ -42,7 +42,15 @@ fn room_for_labels(plan: Plan, height: Int, overhang: Int) -> Int {
   max(lacking, 0)
 }
 
-fn stage(show: Show, misses: [NearMiss], reel: Reel, y: Int, height: Int, has_cones: Bool) -> Html {
+fn stage(
+  show: Show,
+  misses: [NearMiss],
+  labels: Labels,
+  reel: Reel,
+  y: Int,
+  height: Int,
+  has_cones: Bool,
+) -> Html {
   plan = show.scene.plan
   scale = stage_scale(plan)
   left = F64(margin) + (F64(stage_width) - F64(plan.width * side) * scale) / 2.0
@@ -53,12 +61,13 @@ fn stage(show: Show, misses: [NearMiss], reel: Reel, y: Int, height: Int, has_co
     []
   }
 
-  ghosts = misses.map(miss => reel.shown_in_pause(miss.tick, asides.ghost(show, miss)))
+  ghosts =
+    misses.map(miss => reel.shown_during([reel.gag_freeze(miss.tick)], asides.ghost(show, miss)))
   """
     <g transform='translate({left.to_fixed(1)} {top.to_fixed(1)}) scale({scale.to_fixed(5)})'>
     {scenery.floors(plan)}{views}{scenery.walls(plan)}{cast.doors(show, reel)}
     {ghosts}{cast.figure(show, reel, :first)}{cast.figure(show, reel, :second)}
-    {asides.labels(show, reel, :first)}{asides.labels(show, reel, :second)}</g>
+    {labels.drawing(reel, :first)}{labels.drawing(reel, :second)}</g>
 
     """
 }
@@ -99,7 +108,8 @@ pub fn svg(show: Show, misses: [NearMiss], has_cones: Bool) -> Text {
   stage_height =
     (F64(plan.height * side) * stage_scale(plan)).to_int_clamped(min_stage_height, max_stage_height)
   inner_width = width - 2 * margin
-  (above, below) = asides.overhang(show)
+  labels = Labels.new(show, misses, cues, reel)
+  (above, below) = labels.overhang(plan)
   stage_y = stage_top + room_for_labels(plan, stage_height, above)
   cards_top = stage_y + stage_height + room_for_labels(plan, stage_height, below) + gap
   timeline_top = cards_top + cards.title_card_height + gap / 2
@@ -114,7 +124,7 @@ pub fn svg(show: Show, misses: [NearMiss], has_cones: Bool) -> Text {
     placed(margin, cards_top, cards.title_cards(show, misses, cues, reel, inner_width)),
     placed(margin, timeline_top, cards.timeline(show, misses, cues, reel, inner_width)),
     placed(margin, calls_top, cards.call_list(show, misses, inner_width)),
-    stage(show, misses, reel, stage_y, stage_height, has_cones),
+    stage(show, misses, labels, reel, stage_y, stage_height, has_cones),
   ]
 
   picture: Html = """

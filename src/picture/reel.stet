@@ -92,35 +92,50 @@ pub fn Reel.turning(self, angles: [Int], content: Html) -> Html {
   "<g transform='rotate({values[0]})'>{motion}{content}</g>"
 }
 
-fn Reel.shown_between(self, start: Duration, end: Duration, content: Html) -> Html {
+// A stretch of the film's time.
+pub data Span { start: Duration, end: Duration }
+
+// The freeze on `tick`, until any cue takes its turn.
+pub fn Reel.gag_freeze(self, tick: Int) -> Span {
+  Frame { arrival, departure } = @frames[tick]
+  end = @cue_pauses.first_where(start => arrival <= start < departure) else departure
+  Span { start: arrival, end }
+}
+
+// The freeze for the cue with this index in `cue_ticks`.
+pub fn Reel.cue_freeze(self, index: Int) -> Span {
+  Span { start: @cue_pauses[index], end: @cue_pauses[index] + gag_pause }
+}
+
+// Shows `content` during some spans, which are in order and don't touch.
+pub fn Reel.shown_during(self, spans: [Span], content: Html) -> Html {
   var keys = List<Key>()
-  if start > 0s { keys.push(Key { time: 0s, value: "0" }) }
-  keys.push(Key { time: start, value: "1" })
-  if end < @length() { keys.push(Key { time: end, value: "0" }) }
+  if spans.first()?.start != 0s { keys.push(Key { time: 0s, value: "0" }) }
+  for span in spans {
+    keys.push(Key { time: span.start, value: "1" })
+    if span.end < @length() { keys.push(Key { time: span.end, value: "0" }) }
+  }
+
   switch = @animation("animate attributeName='opacity' calcMode='discrete'", keys)
   "<g opacity='{keys[0].value}'>{switch}{content}</g>\n"
 }
 
-// Shows `content` from tick `start` up to tick `end`, which may be the number of ticks.
-pub fn Reel.shown(self, start: Int, end: Int, content: Html) -> Html {
-  @shown_between(@approach(start), @approach(end), content)
-}
+// Shows `content` from tick `start` up to tick `end`, which may be the number of ticks. It's away
+// for any `breaks`, which are in order and within that time.
+pub fn Reel.shown(self, start: Int, end: Int, content: Html, breaks: [Span] = []) -> Html {
+  var spans = List<Span>(), from = @approach(start)
+  for away in breaks {
+    spans.push(Span { start: from, end: away.start })
+    from = away.end
+  }
 
-// Shows `content` while the film is frozen on `tick`, until any cue takes its turn.
-pub fn Reel.shown_in_pause(self, tick: Int, content: Html) -> Html {
-  Frame { arrival, departure } = @frames[tick]
-  end = @cue_pauses.first_where(start => arrival <= start < departure) else departure
-  @shown_between(arrival, end, content)
-}
-
-// Shows `content` while the film is frozen for the cue with this index in `cue_ticks`.
-pub fn Reel.shown_on_cue(self, index: Int, content: Html) -> Html {
-  @shown_between(@cue_pauses[index], @cue_pauses[index] + gag_pause, content)
+  spans.push(Span { start: from, end: @approach(end) })
+  @shown_during(spans.filter(span => span.start < span.end), content)
 }
 
 // Shows `content` for the last moments of the film, after any gag or cue on its last tick.
 pub fn Reel.shown_at_close(self, content: Html) -> Html {
-  @shown_between(@length() - closing_pause, @length(), content)
+  @shown_during([Span { start: @length() - closing_pause, end: @length() }], content)
 }
 
 // A path that cuts to each outline as its tick approaches. The first has to be for tick 0.

@@ -42,3 +42,10 @@ test "each cue has a pause of its own, after any gag's" {
     == [(0, 1800), (2140, 3840), (4180, 9280), (9620, 13_620)]
   expect reel.cue_pauses.map(start => start.ms()) == [2140, 5880, 7580]
 }
+
+test "what takes breaks is away for them, even if they touch or end the film" {
+  reel = Reel.new(3, [1, 2], [1])
+  drawing = reel.shown(0, 3, "x", [reel.gag_freeze(1), reel.cue_freeze(0), reel.gag_freeze(2)])
+  expect drawing.text()
+    .contains("keyTimes='0.0000000;0.1848014;0.4784111;0.5077720' values='1;0;1;0'")
+}
