@@ -1,6 +1,7 @@
 // These tests run the real main on a simulated machine.
 import server/scenarios { CommandResult, read_file, run_command, start_command }
 import ./picture/continuity
+import ./picture/viewer { Film }
 import ./printout { Printout }
 import ./proofreader
 import ./rehearsal
@@ -816,5 +817,41 @@ test "nor does a label hide the ghost on wash day" with scenarios {
       shown.stdout,
       false,
     )
+  })
+}
+
+const capitals = """
+  title THE MAN WHO WOULD NOT SAY GOOD MORNING TO MRS. MUMM
+  plan
+    #####
+    #A#B#
+    #####
+  neighbor Ada at A
+    ПОКОРМИТЬ ШУМНУЮ МЫШЬ at A for 6
+  neighbor Bert at B
+    MOW THE COMMON MEADOW at B
+    WAVE AT THE MAN FROM THE WATER COMPANY at B
+  """
+
+test "capitals fit the title, the errand list and a label" with scenarios {
+  expect_list(capitals, """
+    THE MAN WHO WOULD NOT SAY GOOD MORNING TO MRS. MUMM
+    7 ticks unseen, with 0 close calls. They never meet.
+
+    """)
+
+  with_tool(() => {
+    film = Film.parse(run_command("-", input: capitals).stdout)
+    shapes = film.shapes_at(0.3)
+    title = shapes.find_where(shape => shape.text.starts_with("THE MAN")) else panic("it's shown")
+    mowing = shapes.find_where(shape => shape.text.starts_with("MOW")) else panic("it's listed")
+    feeding = shapes.find_last_where(shape => shape.text.ends_with("МЫШЬ")) else panic("it's up")
+    (left, right) = film.ends_of(shapes[feeding])
+    match each(0..3) {
+      0 => expect film.ends_of(shapes[title]).0 > 0.0
+      1 => expect film.ends_of(shapes[mowing]).1 < film.ends_of(shapes[mowing + 1]).0
+      else => expect right - left
+        < film.number(shapes[feeding - 1], "width") * shapes[feeding].placement.scale
+    }
   })
 }

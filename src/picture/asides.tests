@@ -1,5 +1,6 @@
 import /src/fidget
 import /src/stage { part_of, scene_of }
+import ./typeface
 import ./viewer { Film }
 
 // Ada's labels, in a film with no freezes.
@@ -63,22 +64,13 @@ test "the glance goes past a pillar, to the shoulder that would have shown" {
   expect ghost(show, near_miss.find_all(show)[0]).text().contains("M180 140L150 50")
 }
 
-// The widths of the characters from ' ' to '~' in Liberation Serif, as percentages of its size.
-const letter_widths = [
-  25, 34, 41, 50, 50, 84, 78, 19, 34, 34, 50, 57, 25, 34, 25, 28, 50, 50, 50, 50, 50, 50, 50, 50,
-  50, 50, 28, 28, 57, 57, 57, 45, 93, 73, 67, 67, 73, 62, 56, 73, 73, 34, 39, 73, 62, 89, 73, 73,
-  56, 73, 67, 56, 62, 73, 73, 95, 73, 73, 62, 34, 28, 34, 47, 50, 34, 45, 50, 45, 50, 45, 34, 50,
-  50, 28, 28, 50, 28, 78, 50, 50, 50, 50, 34, 39, 28, 50, 50, 73, 50, 50, 45, 48, 21, 48, 55,
-]
-
 fn expect_words_fit(words: Str) {
   caption = Caption { role: :first, square: Square { x: 0, y: 0 }, words }
   film = Film.parse("<g>{caption.bubble(Plan.parse(["A#B"]), is_above: true).drawing.xml()}</g>")
   [_, paper, text] = film.shapes_at(0.0) else panic("a label has a tail, a bubble and words")
-  percent = words.bytes.sum(letter => letter_widths[Int(letter) - 32])
 
   // The size is rounded to a tenth.
-  expect (film.number(text, "font-size") - 0.05) * F64(percent) / 100.0
+  expect typeface.width_of(words, film.number(text, "font-size") - 0.05, is_italic: false)
     <= film.number(paper, "width")
 }
 

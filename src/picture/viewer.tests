@@ -1,5 +1,6 @@
 // A small SVG player, which says what's on the screen at any moment. It panics at XML that isn't
 // well formed, and at an animation that a browser would ignore.
+import ./typeface
 
 // Where an element's own coordinates lie on the screen. `angle` is in degrees clockwise.
 pub data Placement { x: F64 = 0.0, y: F64 = 0.0, angle: F64 = 0.0, scale: F64 = 1.0 }
@@ -171,6 +172,7 @@ pub data Shape {
   text: Str = "",
   path: Str = "",
   clip: Str = "",
+  font_style: Str = "",
 }
 
 // What's showing at `time`, from back to front.
@@ -187,6 +189,7 @@ pub fn Film.shapes_at(self, time: F64) -> List<Shape> {
           placement: element.placed_at(outer.placement, time),
           fill: element.value_at("fill", time) else outer.fill,
           stroke: element.value_at("stroke", time) else outer.stroke,
+          font_style: element.value_at("font-style", time) else outer.font_style,
           text: element.text,
           path: element.value_at("d", time) else "",
           clip: if element.value_at("clip-path", time) is some(link) {
@@ -217,6 +220,18 @@ fn Film.clip_at(self, link: Str, time: F64) -> Str {
 // One of the shape's own attributes, which is 0 if it's left out.
 pub fn Film.number(self, shape: Shape, attribute: Str) -> F64 {
   numbers_in(@elements[shape.element].value_at(attribute, 0.0) else "0")[0]
+}
+
+// Where on the screen a text begins and ends, from left to right.
+pub fn Film.ends_of(self, text: Shape) -> (F64, F64) {
+  width = typeface.width_of(text.text, @number(text, "font-size"), text.font_style == "italic")
+  start = @number(text, "x") - match @elements[text.element].attributes["text-anchor"] {
+    "start" => 0.0
+    "middle" => width / 2.0
+    else => width
+  }
+
+  (text.placement.moved(start, 0.0).x, text.placement.moved(start + width, 0.0).x)
 }
 
 // When the group around a shape reaches each of its places, and when it leaves.
