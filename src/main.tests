@@ -1,7 +1,6 @@
 // These tests run the real main on a simulated machine.
 import server/scenarios { CommandResult, read_file, run_command, start_command }
 import ./picture/continuity
-import ./picture/viewer { Film }
 import ./printout { Printout }
 import ./proofreader
 import ./rehearsal
@@ -841,17 +840,7 @@ test "capitals fit the title, the errand list and a label" with scenarios {
     """)
 
   with_tool(() => {
-    film = Film.parse(run_command("-", input: capitals).stdout)
-    shapes = film.shapes_at(0.3)
-    title = shapes.find_where(shape => shape.text.starts_with("THE MAN")) else panic("it's shown")
-    mowing = shapes.find_where(shape => shape.text.starts_with("MOW")) else panic("it's listed")
-    feeding = shapes.find_last_where(shape => shape.text.ends_with("МЫШЬ")) else panic("it's up")
-    (left, right) = film.ends_of(shapes[feeding])
-    match each(0..3) {
-      0 => expect film.ends_of(shapes[title]).0 > 0.0
-      1 => expect film.ends_of(shapes[mowing]).1 < film.ends_of(shapes[mowing + 1]).0
-      else => expect right - left
-        < film.number(shapes[feeding - 1], "width") * shapes[feeding].placement.scale
-    }
+    shown = run_command("- --script", input: capitals)
+    continuity.expect_same_show(capitals, Printout.parse(shown.stderr), shown.stdout, false)
   })
 }

@@ -101,6 +101,7 @@ pub fn expect_same_show(scene_text: Str, words: Printout, svg: Str, has_cones: B
   poster.expect_figures(words, 0)
   poster.expect_ghost(rows, words, none)
   poster.expect_call_list(words)
+  poster.expect_lettering_in_its_columns()
   for role in Role.all { poster.expect_errand_list(scene_text, scene, rows, role) }
 
   stops = film.stops_of(poster.marker())
@@ -337,9 +338,10 @@ fn is_unobstructed(rows: [Text], occupied: [Square], from: (F64, F64), to: (F64,
 fn Screen.expect_card(self, scene: Scene, during: Call?, on_cue: CueLine?, is_over: Bool) {
   backing =
     @shapes.find_last_where(shape => shape.fill == card_backing) else panic("there's a card")
-  lines = @shapes[backing + 1..]
-    .filter(shape => shape.placement == @shapes[backing].placement)
-    .map(shape => shape.text)
+  texts = @shapes[backing + 1..].filter(shape => shape.placement == @shapes[backing].placement)
+  for text in texts { @expect_inside(text, @shapes[backing]) }
+
+  lines = texts.map(shape => shape.text)
   expect lines.size == 2 and lines.has("The End") == is_over
   expect @texts().has("Right on cue.") == (on_cue is not none)
   if is_over {
@@ -348,6 +350,30 @@ fn Screen.expect_card(self, scene: Scene, during: Call?, on_cue: CueLine?, is_ov
     expect lines == ["Right on cue.", cue.sentence[..]]
   } else if during is some(call) {
     expect lines == [call.headline[..], call.what_if[..]]
+  }
+}
+
+fn Screen.expect_between(self, text: Shape, left: F64, right: F64) {
+  (start, end) = @film.ends_of(text)
+  expect left - rounding < start and end < right + rounding
+}
+
+fn Screen.expect_inside(self, text: Shape, box: Shape) {
+  start = box.placement.moved(@film.number(box, "x"), 0.0)
+  @expect_between(text, start.x, start.moved(@film.number(box, "width"), 0.0).x)
+}
+
+// No words around the stage reach past the card's sides, or a call's into the other column. The
+// black ones are on the stage or on a badge.
+fn Screen.expect_lettering_in_its_columns(self) {
+  card = @filled("rect", card_backing)[0]
+  texts = @shapes.filter(shape => shape.name == "text" and shape.fill != ink.black)
+  for text in texts { @expect_inside(text, card) }
+
+  (middle, foot) = (@middle_of(card).x, @corners_of(card).1.y)
+  for text in texts.filter(shape => shape.placement.y > foot) {
+    (start, end) = @film.ends_of(text)
+    expect (start < middle) == (end < middle)
   }
 }
 
@@ -405,8 +431,10 @@ fn Screen.expect_label(self, words: Printout, role: Role, tick: Int) {
   }
 
   bubble = only(bubbles)
-  expect @shapes.first_where(shape => shape.element > bubble.element and shape.name == "text")?.text
-    == expected[..]
+  text = @shapes.first_where(shape => shape.element > bubble.element and shape.name == "text")
+    else panic("a label has words")
+  expect text.text == expected[..]
+  @expect_inside(text, bubble)
 
   // It's just over or under its owner.
   (x, y) = @locate(@middle_of(bubble))
@@ -530,6 +558,13 @@ fn Screen.expect_errand_list(self, scene_text: Str, scene: Scene, rows: [Text], 
   corner = only(@filled("text", ink.tint(role))).placement
   lines = @shapes.filter(shape => shape.name == "text" and shape.placement == corner)
   expect lines.map(line => "{line.text}") == expected
+
+  // An errand ends before its place's letter begins.
+  for i in 1..lines.size {
+    if lines[i].fill == ink.faded {
+      @expect_between(lines[i - 1], corner.x, @film.ends_of(lines[i]).0)
+    }
+  }
 
   // Each errand and each cue has a row to itself, and the first list ends above the second.
   row_texts = lines.filter(line => line.fill != ink.faded)

@@ -1,3 +1,4 @@
+import random
 import /src/rehearsal { Rehearsal }
 import /src/scene_file
 import /src/stage { part_of, scene_of }
@@ -82,6 +83,50 @@ test "on a shared tick the close call comes first, then each cue, and then the c
   if ticks_after > 0 { expected.push(call) }
   expected.push("The End And they never knew.")
   expect cards_in(svg(show, near_miss.find_all(show), false)) == expected
+}
+
+// A show with a close call and a cue, in which the title, the names and the errands have these
+// words.
+fn expect_words_keep_their_places(words: Str) {
+  // A cue can't name an errand that has a double quote.
+  quotable = words.replace("\"", "'")
+  scene_text = """
+    title {words}
+    plan
+      MA#
+      #.#
+      #.#
+      #B#
+    neighbor A{words} at A
+      I{words} at M for 1 during "W{quotable}"
+    neighbor B{words} at B
+      W{quotable} at B for 1
+    """
+
+  ada = part_of("1,0,north 0,0,west 0,0,west", [2])
+  show = Show.new(scene_file.parse(scene_text), ada, part_of("1,3,east 1,3,east 1,3,north", [2]))
+  expect_true_picture(rehearsal.of_show(scene_text, show), has_cones: false)
+}
+
+test "any run of one character stays in its own space, wherever it's written" {
+  set_time_limit(120s)
+  letter = if each(true, false) { each(33..127) } else { each(0x410..0x430) }
+  expect_words_keep_their_places(
+    "{Char.of(u32(letter)) else panic("it's a letter")}".repeat(each(3, 14, 50, 400))
+  )
+}
+
+test "so do any words in ASCII" (seed: Int) {
+  set_time_limit(120s)
+  var rng = random.new(seed)
+  (lowest, highest) = [('!', '~'), ('A', 'Z'), ('a', 'z')][rng.below(3)]
+  words = List.filled_by(1 + rng.below(20), _ => {
+    List
+      .filled_by(1 + rng.below(8), _ => "{Char(u8(rng.between(Int(lowest), Int(highest))))}")
+      .join("")
+  })
+
+  expect_words_keep_their_places(words.join(" "))
 }
 
 test "a stroll among obstacles is drawn as its script says" {
