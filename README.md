@@ -46,6 +46,11 @@ place, and a space is outside the building. An errand takes 3 ticks unless it ha
 each `facing` (north, northeast and so on) and the meeting are optional. Give `-` as the scene to
 read it from standard input.
 
+Words shrink to fit their space in the picture, however small that makes them. An SVG can't measure
+its text, so they're only sure to fit if they're ASCII and the viewer uses Liberation Serif. The
+picture asks for Georgia first, which is a little wider. Any other character is allowed 1.1 times the
+lettering's size, which is enough for Russian capitals, but may not be for emoji or a very wide sign.
+
 ## Cues
 
 A cue times an errand by one of the other neighbor's. It goes at the end of the errand's line, after
@@ -160,7 +165,8 @@ refused that way can't be played by the rules above. Which lines are blamed is o
 - Looks never fail the check, so a scene plays with `--fidget` if it plays without. For random shows, the script with looks is compared with one that's worked out from the script without.
 - The words are true. For the examples and for random scenes, src/proofreader.tests holds the printed script to the scene, and replays each listed call from it with the delay that's printed. It works out each cue's line from the script. It checks each "Only", or the lack of one, by rubbing out each square of the card's kind in turn.
 - The picture shows the same choreography. For such scenes, src/picture/continuity.tests plays the whole SVG, and compares the building, figures, postures, doors, ghosts, glances, labels, cards, cues and cones with the printout on every tick. It uses a small player of its own, and not a browser.
-- A label points at its neighbor, stays in the picture and covers no other lettering around the stage, in those pictures and on plans of up to 60 by 60 squares. An SVG can't measure its text, so a label's words are only known to fit it for ASCII in Liberation Serif.
+- A label points at its neighbor, stays in the picture and covers no other lettering around the stage, in those pictures and on plans of up to 60 by 60 squares.
+- The title, names, errands, cues, cards, calls and labels each stay in their own space, by Liberation Serif's own widths. That's tried with runs of each ASCII character and Russian capital, and with random words.
 - In every freeze of those pictures, no label covers any part of a neighbor or the ghost.
 - Random scenes are read as they were meant, and a plan's rows line up as they do in an editor.
 

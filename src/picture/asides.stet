@@ -54,18 +54,14 @@ fn Caption.bubble(self, plan: Plan, is_above: Bool, slide: Int = 0) -> Bubble {
   tail = if is_above { 9 } else { -9 }
 
   icon_width = if @icon is none { 0 } else { 28 }
-  guess = ink.text_width(@words, 15)
-  words_width = min(guess, 7 * side)
+  words_width = min(ink.text_width(@words, 15), 7 * side)
   width = words_width + icon_width + 16
 
   // It stays over the stage if it can.
   wanted = x - width / 2 + slide * max(width / 2 - tail_room, 0)
   left = max(min(wanted, plan.width * side - width), 0)
 
-  // Wide letters may use the padding, and shrink if they'd still run out of the bubble.
-  max_width =
-    min(words_width, guess * (words_width + 16) / max(ink.close_text_width(@words, 15), 1))
-  style = Lettering { size: 15, max_width, color: black, anchor: :middle }
+  style = Lettering { size: 15, max_width: words_width, color: black, anchor: :middle }
   picture: Html = if @icon is some(sketch) {
     "<g transform='translate({left + 20} {middle + 1})'>{sketch}</g>"
   } else {

@@ -68,9 +68,7 @@ fn expect_words_fit(words: Str) {
   caption = Caption { role: :first, square: Square { x: 0, y: 0 }, words }
   film = Film.parse("<g>{caption.bubble(Plan.parse(["A#B"]), is_above: true).drawing.xml()}</g>")
   [_, paper, text] = film.shapes_at(0.0) else panic("a label has a tail, a bubble and words")
-
-  // The size is rounded to a tenth.
-  expect typeface.width_of(words, film.number(text, "font-size") - 0.05, is_italic: false)
+  expect typeface.width_of(words, film.number(text, "font-size"), is_italic: false)
     <= film.number(paper, "width")
 }
 

@@ -28,20 +28,22 @@ pub fn middle_of(square: Square) -> (Int, Int) {
   (square.x * side + side / 2, square.y * side + side / 2)
 }
 
-// An SVG can't measure its text, so this is a guess, which is generous for words in lower case.
-pub fn text_width(text: Str, size: Int) -> Int { unicode.display_width(text) * size * 54 / 100 }
-
-// A closer guess, which allows for capitals and other letters that are wide or narrow.
-pub fn close_text_width(text: Str, size: Int) -> Int {
-  text_width(text, size) + text.bytes.sum(letter => extra_width(letter)) * size / 100
+// The most that a character takes in Liberation Serif, upright or italic, as a percentage of the
+// size. Beyond ASCII it's a guess, which is enough for the widest Russian capital.
+table widest(letter: Char) -> Int {
+  ' ' or '\'' or ',' or '.' or '/' or '\\' or '|' or 'i' or 'j' or 'l' or 't' => 28
+  '!' or '"' or '(' or ')' or '-' or ':' or ';' or 'I' or 'J' or 'c' or 'e' or 'f' or 'r' or 's' => 45
+  '%' or '&' or '@' or 'M' or 'W' or 'm'      => 95
+  'A'..='Z' or '+' or '<'..='>' or 'w' or '~' => 73
+  ' '..='~'                                   => 50
+  else                                        => 110
 }
 
-// What to add to the guess for a letter, as a percentage of the size.
-table extra_width(letter: u8) -> Int {
-  'M' or 'W' or 'm' or 'w' or '%' or '&' or '@' => 44
-  'A'..='Z' => 22
-  ' ' or '.' or 'f' or 'i' or 'j' or 'l' or 'r' or 't' => -14
-  else      => 0
+// An SVG can't measure its text, so this is a width that's sure to be enough in Liberation Serif.
+// It's never less than a generous guess for lower case, since the viewer may have a wider font.
+pub fn text_width(text: Str, size: Int) -> Int {
+  enough = (text.char_list().sum(letter => widest(letter)) * size).ceil_div(100)
+  max(enough, unicode.display_width(text) * size * 54 / 100)
 }
 
 pub type Anchor = start | middle | end
@@ -51,7 +53,12 @@ pub data Lettering { size: Int, max_width: Int, color: Str = cream, anchor: Anch
 // A line of text, which shrinks if it's too long for its place.
 pub fn write(text: Str, x: Int, y: Int, style: Lettering) -> Html {
   width = text_width(text, style.size)
-  scale = if width > style.max_width { F64(style.max_width) / F64(width) } else { 1.0 }
-  size = (F64(style.size) * scale).to_fixed(1)
+  tenths = if width > style.max_width {
+    10 * style.size * style.max_width / width
+  } else {
+    10 * style.size
+  }
+
+  size = (F64(tenths) / 10.0).to_fixed(1)
   "<text x='{x}' y='{y}' font-size='{size}' fill='{style.color}' text-anchor='{style.anchor.name}'>{text}</text>\n"
 }
