@@ -844,3 +844,90 @@ test "capitals fit the title, the errand list and a label" with scenarios {
     continuity.expect_same_show(capitals, Printout.parse(shown.stderr), shown.stdout, false)
   })
 }
+
+fn shared_place(line_number: Int, mark: Char) -> Text {
+  "the cue on line {line_number} can't be kept, since both would have to stand on {mark}"
+}
+
+test "a during at the named errand's own place is refused, with its line" with scenarios {
+  set_time_limit(120s)
+
+  // The ticket leaves out the comment, the title and the blank lines.
+  lines = rehearsal.wash_day.lines()[2..].filter(line => not line.is_empty())
+  watching = lines.join("\n")
+    .replace("feed the parrot at P", "watch the kettle at K during \"put the kettle on\"")
+  with_tool(() => {
+    expect run_command("- -o film.svg", input: watching) == failure(1, shared_place(25, 'K'))
+  })
+}
+
+const housework = """
+  plan
+    #########
+    #A.M+N.B#
+    #########
+  neighbor Ada at A
+
+  """
+
+test "of several such cues, the scene's first is named" with scenarios {
+  scene_text = housework + """
+      dust at M for 6
+      mop at N for 2 during "sweep"
+    neighbor Bert at B
+      polish at M for 2 during "dust"
+      sweep at N for 6
+    """
+
+  with_tool(() => {
+    expect run_command("- -o film.svg --effort 255", input: scene_text)
+      == failure(1, shared_place(7, 'N'))
+  })
+}
+
+test "a clash comes before such a cue" with scenarios {
+  scene_text = housework + """
+      dust at M for 2 during "polish"
+      hide at A for 4 during "sweep"
+    neighbor Bert at B
+      polish at M for 6
+      sweep at N for 3
+    """
+
+  with_tool(() => {
+    expect run_command("- -o film.svg", input: scene_text)
+      == failure(1, "the cue on line 7 can't be kept")
+  })
+}
+
+test "such a cue comes before a place that can't be reached" with scenarios {
+  scene_text =
+    next_door(["dust at M for 6"], ["polish at M for 2 during \"dust\""]).replace("#A#", "#A.M#")
+  with_tool(() => {
+    expect run_command("- -o film.svg --fidget", input: scene_text)
+      == failure(1, shared_place(8, 'M'))
+  })
+}
+
+test "a during on the very next square is played" with scenarios {
+  scene_text = """
+    title Back to Back
+    plan
+      ####
+      #AB#
+      ####
+    neighbor Ada at A facing west
+      dust at A for 4 facing west
+    neighbor Bert at B facing east
+      polish at B for 4 facing east during "dust"
+    """
+
+  expect_list(scene_text, """
+    Back to Back
+    5 ticks unseen, with 0 close calls. They never meet.
+
+    Cues
+    Tick 1: Bert begins "polish", during Ada's "dust".
+
+    """)
+}
