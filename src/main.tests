@@ -4,6 +4,7 @@ import ./picture/continuity
 import ./printout { Printout }
 import ./proofreader
 import ./rehearsal
+import ./sketch { Sketch }
 
 const errand = """
   plan
@@ -930,4 +931,38 @@ test "a during on the very next square is played" with scenarios {
     Tick 1: Bert begins "polish", during Ada's "dust".
 
     """)
+}
+
+// The refusal for the first line of the text that has a `during` at the named errand's place.
+fn first_shared_place(scene_text: Str) -> Text? {
+  lines = scene_text.lines()
+  for index, line in lines {
+    (own, some(quoted)) = line.cut_text(" during \"") else continue
+    place = (try own.cut_text(" at ").1)[0]
+    if lines.any(other => other.starts_with("  {quoted.trim_suffix("\"")} at {Char(place)}")) {
+      return shared_place(index + 1, Char(place))
+    }
+  }
+
+  none
+}
+
+test "any scene with such a cue is refused for the first, unless its cues clash" with scenarios {
+  set_time_limit(120s)
+  with_tool(() => {
+    var refused = 0
+    for seed in 0..1500 {
+      written = Sketch.new(seed, 4, 3, max_errands: 4).with_cues(seed, chance: 0.4)
+      var expected = first_shared_place(written.text) else continue
+      refused += 1
+      clash.refuse_any(written.scene) catch found {
+        expected = "{name_cues(found.line_numbers)} can't be kept"
+        refused -= 1
+      }
+
+      expect run_command("-", input: written.text) == failure(1, expected)
+    }
+
+    expect refused >= 25
+  })
 }
