@@ -10,7 +10,7 @@
 4. Every near miss on the list really would be a sighting with the delay that it states.
 5. If I ask for a meeting, it's the last tick, after all the errands, and they're face to face.
 6. The picture shows the same choreography that was checked.
-7. I'm only told that my scene is impossible if it is, cues included.
+7. I'm only told that my scene is impossible, or that a cue can't be kept, if the scene can't be played.
 8. A card says "Only" exactly when one square of the kind that it names is all that keeps the watcher from seeing the other.
 9. A dotted glance never passes through a wall, a pillar or a door that would have been shut.
 10. Every show keeps all of its cues, and the list and the film give their true ticks.
@@ -33,6 +33,7 @@
 - In the film, a look turns only the head and its cone. The body keeps facing as it did, and the hands rest.
 - A cue is read only at the very end of an errand's line. So `look after "Tiddles" at A` has none, and a title that ends like a cue is just a title.
 - Cues that clash, given just the errands' order and lengths, are reported before any other reason for exit 1. One set is listed, in order of line, and it wouldn't clash if any of its cues were left out.
+- A `during` at the named errand's own place is reported next, before any other reason. If there are several, it's the scene's first.
 - Cues that only fail because walking or turning takes time are refused like any other impossible scene. Its "At best" counts only attempts that could still have kept every cue, so it may be 0 errands each.
 - The list's cues are in order of tick, with the scene's first neighbor first on a tie. A scene with no cues has no "Cues" heading.
 - Each cue has its own freeze, as long as a close call's and with no ghost. On a shared tick the close call comes first, then the cues as listed, and then any closing card. A cue's card is up only during its freeze.

@@ -100,7 +100,8 @@ the close calls:
 
 The film shows each cue beneath its errand, marks it with a green diamond on the timeline, and
 freezes on it. If some cues couldn't all be kept even if walking took no time and nobody could see,
-the command exits with 1 and gives their lines.
+the command exits with 1 and gives their lines. So it does for a `during` at the named errand's own
+place, since both would have to stand there.
 
 ## Waiting
 
@@ -156,6 +157,7 @@ refused that way can't be played by the rules above. Which lines are blamed is o
 - The line for a dotted glance leads to the other's body, and crosses nothing but floor between their squares. Where it ends, and that it doesn't squeeze between two corners that touch, are only tested.
 - Every cue is listed with its errand's true first tick, and nothing else is. They're in order of tick, with the first neighbor's first on a tie. That none comes twice is only tested.
 - `--fidget` changes nobody's square and no errand's ticks. A wait has just the looks that "Waiting" describes, and no other facing changes. Which ticks count as tying a shoelace is only tested.
+- A cue is refused because both would have to stand on one square only if the scene can't be played. That every such scene is refused, with the right line and place, is only tested.
 - A neighbor is said to have no way to get somewhere only if the scene can't be played. Who and where, and the other reasons for calling a scene impossible, are only tested.
 
 **Only tested.**

@@ -88,6 +88,7 @@ fn Director.shoot(self, first: Take, edit rng: random.Rng) -> Take {
 // The same scene, seed and budget always give the same show.
 pub fn direct(scene: Scene, seed: Int, budget: Budget) -> Show {
   clash.refuse_any(scene)
+  clash.refuse_shared_place(scene)
   itineraries = [Itinerary.new(scene, :first), Itinerary.new(scene, :second)]
   first_draft = draft.find(scene, itineraries, budget.draft_nodes)
 

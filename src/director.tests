@@ -1,5 +1,5 @@
 import ./activity
-import ./clash { Clash }
+import ./clash { Clash, SharedPlace }
 import ./draft { NoDraft }
 import ./itinerary { Unreachable }
 import ./pose { Pose }
@@ -85,7 +85,10 @@ test "wash day keeps its near misses when Bert has to follow Ada to the post" {
 test "any scene with cues that can be played is, however narrow the search" (seed: Int, width: u8) {
   scene = Sketch.new(seed, 4, 3, max_errands: 3).with_cues(seed, chance: 0.4).scene
   show = direct(scene, seed, Budget { ..small_budget, width }) catch e {
-    expect e is Clash(_) | Unreachable(_) | NoDraft(NoDraft { is_impossible: true, .. })
+    expect e is Clash(_)
+      | SharedPlace(_)
+      | Unreachable(_)
+      | NoDraft(NoDraft { is_impossible: true, .. })
     return
   }
 

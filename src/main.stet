@@ -2,7 +2,7 @@
 import cli
 import io
 import system
-import ./clash { Clash }
+import ./clash { Clash, SharedPlace }
 import ./director { Budget }
 import ./draft { NoDraft }
 import ./fidget
@@ -77,6 +77,7 @@ fn choreograph(scene: Scene, options: Options) -> Show {
   director.direct(scene, options.seed, Budget.for_effort(u8(options.effort))) catch e {
     message = match e {
       Clash(found) => "{name_cues(found.line_numbers)} can't be kept"
+      SharedPlace(found) => "{name_cues([found.line_number])} can't be kept, since both would have to stand on {scene.plan.mark_on(found.square)}"
       Unreachable(lost) => "{lost.name} has no way to get to {lost.goal}"
       NoDraft(failure) => explain(scene, failure)
     }

@@ -951,7 +951,7 @@ test "any scene with such a cue is refused for the first, unless its cues clash"
   set_time_limit(120s)
   with_tool(() => {
     var refused = 0
-    for seed in 0..1500 {
+    for seed in 0..4000 {
       written = Sketch.new(seed, 4, 3, max_errands: 4).with_cues(seed, chance: 0.4)
       var expected = first_shared_place(written.text) else continue
       refused += 1

@@ -125,6 +125,15 @@ pub fn Plan.tile(self, square: Square) -> Tile {
   if 0 <= square.x < @width and 0 <= square.y < @height { @tiles[@index(square)] } else { :outside }
 }
 
+// The letter or digit of a place.
+pub fn Plan.mark_on(self, place: Square) -> Char {
+  for mark, square in @marks {
+    if square == place { return mark }
+  }
+
+  panic("a place has a mark")
+}
+
 // The same plan, with whatever stands on `square` taken away.
 pub fn Plan.with_floor(self, square: Square) -> Plan {
   require 0 <= square.x < @width and 0 <= square.y < @height

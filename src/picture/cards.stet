@@ -50,15 +50,12 @@ pub fn errand_list(show: Show, reel: Reel, role: Role, width: Int) -> Html {
     parts.push("<rect y='{y - 14}' width='15' height='15' rx='2' fill='none' stroke='{faded}'/>")
     parts.push(reel.shown(last_tick, show.ticks(), check))
     parts.push(ink.write(errand.what, 26, y, Lettering { size: 18, max_width: width - 50 }))
-    for mark, square in show.scene.plan.marks {
-      if square != errand.square { continue }
-      parts.push(ink.write("{mark}", width, y, Lettering {
-        size: 16,
-        max_width: 20,
-        color: faded,
-        anchor: :end,
-      }))
-    }
+    parts.push(ink.write("{show.scene.plan.mark_on(errand.square)}", width, y, Lettering {
+      size: 16,
+      max_width: 20,
+      color: faded,
+      anchor: :end,
+    }))
 
     if errand.cue is some(cue) {
       y += cue_row_height
