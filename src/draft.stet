@@ -51,6 +51,8 @@ type Search {
   // In place of that, for two spots on which a `within` is counting down, the nodes that have them.
   reached_in_time: Map<(Spot, Spot), List<Int>> = Map(),
 }
+  // A new node is compared with so many others at most, so it takes no longer as the search grows.
+  claim every _, rivals in @reached_in_time { rivals.size <= 64 }
 
 fn starting_stance(itinerary: Itinerary) -> Stance {
   Stance { spot: itinerary.start(), facings: itinerary.start_facings() }
