@@ -14,7 +14,7 @@ can. It writes an animated SVG, which any browser plays, and a list of the close
 | `--fidget` | Has a waiting neighbor look about now and then, as under "Waiting" below. |
 | `--script` | Adds a table of every tick to the list. A square is a column and a row, counted from 1. |
 | `--seed N` | May give another choreography, though two seeds can give the same one. The same seed always gives the same one. |
-| `--effort N` | Searches N times as hard, up to 255. That takes N times as long, and a very hard or very long scene can use N times several hundred MB. |
+| `--effort N` | Searches N times as hard, up to 255. That takes about N times as long at most, whatever the cues, and a very hard or very long scene can use N times several hundred MB. |
 
 It exits with 1 if it has no choreography, 2 for a bad scene or option, and 3 if it can't write.
 The example takes about a second, and a building of 200 by 150 squares about half a minute.

@@ -42,17 +42,23 @@ data Node { stances: [Stance; 2], tick: Int, parent: Int?, countdowns: Countdown
 
 fn spots_of(stances: [Stance; 2]) -> [Spot; 2] { [stances[0].spot, stances[1].spot] }
 
+// The index of a node, and the pairs of facings for which no node on its spots has more time.
+data Rival { node: Int, pairs: u64 }
+
+// With one countdown running, each pair of facings has just one rival, so this is room for all.
+const max_rivals = 64
+
 type Search {
   nodes: List<Node> = [],
   // Each item is a priority and an index in `nodes`.
   queue: Heap<(Int, Int)> = Heap(),
   // For two spots, a bit for each pair of facings that some node already has.
   reached: Map<(Spot, Spot), u64> = Map(),
-  // In place of that, for two spots on which a `within` is counting down, the nodes that have them.
-  reached_in_time: Map<(Spot, Spot), List<Int>> = Map(),
+  // In place of that, for two spots on which a `within` is counting down, the best nodes there.
+  reached_in_time: Map<(Spot, Spot), List<Rival>> = Map(),
 }
   // A new node is compared with so many others at most, so it takes no longer as the search grows.
-  claim every _, rivals in @reached_in_time { rivals.size <= 64 }
+  claim every _, rivals in @reached_in_time { rivals.size <= max_rivals }
 
 fn starting_stance(itinerary: Itinerary) -> Stance {
   Stance { spot: itinerary.start(), facings: itinerary.start_facings() }
@@ -105,15 +111,25 @@ fn Search.reach(edit self, node: Node, pairs: u64) -> Bool {
 
   edit rivals = @reached_in_time.get_or_insert(spots, [])
   var unreached = pairs
-  for index in rivals {
-    rival = @nodes[index]
-    if rival.has_as_much_time_as(node) {
-      unreached &= ~facing_pairs(rival.stances[0].facings, rival.stances[1].facings)
+  for rival in rivals {
+    if (rival.pairs & unreached) != 0 and @nodes[rival.node].has_as_much_time_as(node) {
+      unreached &= ~rival.pairs
     }
   }
 
-  if unreached != 0 { rivals.push(@nodes.size) }
-  unreached != 0
+  if unreached == 0 { return false }
+  for edit rival in rivals {
+    if (rival.pairs & unreached) != 0 and node.has_as_much_time_as(@nodes[rival.node]) {
+      rival.pairs &= ~unreached
+    }
+  }
+
+  rivals.retain(rival => rival.pairs != 0)
+
+  // Forgetting a rival can only make the search repeat itself.
+  if rivals.size == max_rivals { _ = rivals.remove(0) }
+  rivals.push(Rival { node: @nodes.size, pairs: unreached })
+  true
 }
 
 // Queues what's safe in the node, unless all of that has been reached before.
