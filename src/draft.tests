@@ -1,4 +1,7 @@
+import random
 import ./itinerary { Unreachable }
+import ./proofreader
+import ./rehearsal
 import ./scene { Errand, Neighbor }
 import ./sketch { Sketch }
 import ./stage { TinyScene, scene_of }
@@ -88,6 +91,36 @@ test "the longest within doesn't keep the search from finding that there's no wa
     is_impossible: true,
     ..,
   }
+}
+
+// A plot on wash day's plan, in which Ada's fern holds up Bert's paper, though no cue says so.
+// Either he needs her square, or he'd be facing her from the next.
+fn held_up(seed: Int, within: Int) -> Scene {
+  var rng = random.new(seed), places = "MKPWCLD".char_list()
+  rng.shuffle(edit places)
+  lengths = List.filled_by(4, _ => rng.between(30, 60))
+  seat = if rng.chance(0.5) { "F" } else { "E facing east" }
+  rows = proofreader.rows_of(rehearsal.wash_day.replace("#....F", "#...EF"))
+  scene_of(
+    rows.map(row => row[..]),
+    ada: [
+      "coal at {places[0]}",
+      "fern at F for {lengths[0]} after \"parrot\" within {rng.between(10, 30)}",
+    ],
+    bert: [
+      "socks at {places[1]} for {lengths[1]}",
+      "parrot at {places[2]} for {lengths[2]}",
+      "paper at {seat} for {lengths[3]} after \"coal\" within {within}",
+    ],
+  )
+}
+
+test "a plot that can be played is, however loose its cue" {
+  set_time_limit(120s)
+
+  // The least of these leaves time for the longest walk and the longest fern.
+  scene = held_up(each(0..10), within: each(90, 120, 160, 2_147_483_647))
+  expect drafted(scene, max_nodes: 200_000) succeeds
 }
 
 // The model tries every pose on every tick. It shares only `sees` with the code. `ticks_since` has
