@@ -103,6 +103,11 @@ freezes on it. If some cues couldn't all be kept even if walking took no time an
 the command exits with 1 and gives their lines. So it does for a `during` at the named errand's own
 place, since both would have to stand there.
 
+Loosening a `within` shouldn't stop a plot from playing, but the search has only so much room, and
+gives up when that's used. It may still do so on a plot that can be played, if many cues are pending
+at once or the building is large. More often the plot is impossible, and there are too many ways to
+rule out. A higher `--effort` can settle which it is.
+
 ## Waiting
 
 A wait is an unbroken run of ticks on which a neighbor ties a shoelace while facing one way. An errand
@@ -162,6 +167,7 @@ refused that way can't be played by the rules above. Which lines are blamed is o
 
 **Only tested.**
 - The search finds a choreography that passes the check, and calls a scene impossible only if it is. That's compared with trying everything on tiny plans, with cues and without.
+- A plot still plays when a `within` is loosened. That's tried on wash day's plan, with random plots in which one errand holds up another.
 - Cues that clash are always found, and none that's listed could be left out. That's compared with trying every timing of a few errands.
 - Sight past walls, pillars and doors is compared with a separate slow model, in src/sight_model.tests, on random plans and for every two pillars in a small room.
 - Looks never fail the check, so a scene plays with `--fidget` if it plays without. For random shows, the script with looks is compared with one that's worked out from the script without.

@@ -4,6 +4,8 @@
 // unless it runs out of room. Along a given pair of routes, where one neighbor looks doesn't affect
 // where the other may. So a node holds every facing that each could have by then, and the turns of
 // the head are only chosen at the end.
+import arrays
+import ./agenda { Agenda }
 import ./itinerary { Itinerary, Spot, Step, to_part }
 import ./meeting
 import ./plan { Plan, Square }
@@ -48,10 +50,19 @@ data Rival { node: Int, pairs: u64 }
 // With one countdown running, each pair of facings has just one rival, so this is room for all.
 const max_rivals = 64
 
+// A hasty search always goes on from the most promising node. So it begins an errand as soon as the
+// timetable allows, and if a `within` then runs out, it tries everything else before it tries
+// beginning one tick later. A wary search gives turns to nodes with plenty of time to spare too.
+type Manner = hasty | wary
+
 type Search {
+  scene: read Scene,
+  itineraries: [Itinerary],
+  timetable: read Timetable,
+  manner: Manner,
   nodes: List<Node> = [],
-  // Each item is a priority and an index in `nodes`.
-  queue: Heap<(Int, Int)> = Heap(),
+  // Each item is an index in `nodes`.
+  agenda: Agenda = Agenda.new(),
   // For two spots, a bit for each pair of facings that some node already has.
   reached: Map<(Spot, Spot), u64> = Map(),
   // In place of that, for two spots on which a `within` is counting down, the best nodes there.
@@ -60,8 +71,10 @@ type Search {
   // A new node is compared with so many others at most, so it takes no longer as the search grows.
   claim every _, rivals in @reached_in_time { rivals.size <= max_rivals }
 
-fn starting_stance(itinerary: Itinerary) -> Stance {
-  Stance { spot: itinerary.start(), facings: itinerary.start_facings() }
+fn starting_node(itineraries: [Itinerary; 2]) -> Node {
+  stances =
+    arrays.map(itineraries, own => Stance { spot: own.start(), facings: own.start_facings() })
+  Node { stances, tick: 0, parent: none, countdowns: Frozen.of([]) }
 }
 
 // Leaves out the facings in which someone with this stance would see `target`.
@@ -72,6 +85,13 @@ fn Stance.averting(self, plan: Plan, target: Square) -> Stance {
   } else {
     self
   }
+}
+
+// The node's stances with just the facings that are safe, if each neighbor has one.
+fn Node.safe_stances(self, plan: Plan) -> [Stance; 2]? {
+  first = @stances[0].averting(plan, @stances[1].spot.square)
+  second = @stances[1].averting(plan, @stances[0].spot.square)
+  if first.facings.is_empty() or second.facings.is_empty() { none } else { [first, second] }
 }
 
 fn Stance.next_stances(self, itinerary: Itinerary) -> List<Stance> {
@@ -132,21 +152,32 @@ fn Search.reach(edit self, node: Node, pairs: u64) -> Bool {
   true
 }
 
+// In a wary search, nodes share a lane if they have the same countdowns, and each has as much time
+// to spare, within a factor of two. It's a hash, and a collision only has two lanes share a turn.
+fn Search.lane_of(self, node: Node) -> Int {
+  var lane = 0
+  if @manner == :hasty { return lane }
+  for countdown in node.countdowns.value {
+    spare = @timetable.ticks_to_spare(countdown, spots_of(node.stances), node.tick)
+    lane = lane *% 1_000_003 +% (64 * countdown.errand + (spare + 1).bit_width())
+  }
+
+  lane
+}
+
 // Queues what's safe in the node, unless all of that has been reached before.
-fn Search.offer(edit self, plan: Plan, itineraries: [Itinerary; 2], node: Node) {
-  first = node.stances[0].averting(plan, node.stances[1].spot.square)
-  second = node.stances[1].averting(plan, node.stances[0].spot.square)
-  pairs = facing_pairs(first.facings, second.facings)
-  if pairs == 0 or not @reach(node, pairs) { return }
+fn Search.offer(edit self, node: Node) {
+  [first, second] = node.safe_stances(@scene.plan) else return
+  if not @reach(node, facing_pairs(first.facings, second.facings)) { return }
 
   // Progress counts for more than time, since any way at all will do.
-  ticks_left = itineraries[0].ticks_left(first.spot) + itineraries[1].ticks_left(second.spot)
-  @queue.push((2 * ticks_left + node.tick, @nodes.size), (a, b) => a < b)
+  ticks_left = @itineraries[0].ticks_left(first.spot) + @itineraries[1].ticks_left(second.spot)
+  @agenda.push(@lane_of(node), 2 * ticks_left + node.tick, @nodes.size)
   @nodes.push(Node { ..node, stances: [first, second] })
 }
 
 // Facings with which the draft can end at this node, if there are any.
-fn Node.ending(self, scene: Scene, itineraries: [Itinerary; 2]) -> [Facing; 2]? {
+fn Node.ending(self, scene: Scene, itineraries: [Itinerary]) -> [Facing; 2]? {
   for role, stance in @stances {
     itinerary = itineraries[role]
     if not itinerary.is_done(stance.spot) or itinerary.ticks_left(stance.spot) > 0 { return none }
@@ -186,42 +217,67 @@ fn Search.failure(self, is_impossible: Bool) -> NoDraft {
   NoDraft { is_impossible, errands_done: progress.max_by(done => done[0] + done[1]) }
 }
 
-pub fn find(scene: Scene, itineraries: [Itinerary; 2], max_nodes: Int) -> Draft {
-  var search = Search {}
-  starts = [starting_stance(itineraries[0]), starting_stance(itineraries[1])]
-  start = Node { stances: starts, tick: 0, parent: none, countdowns: Frozen.of([]) }
-  search.offer(scene.plan, itineraries, start)
-  timetable = Timetable.new(scene, itineraries) catch _ { fail search.failure(is_impossible: true) }
+fn Search.new(
+  scene: Scene,
+  itineraries: [Itinerary; 2],
+  timetable: Timetable,
+  manner: Manner,
+) -> Search {
+  var search = Search { scene, itineraries, timetable, manner }
+  search.offer(starting_node(itineraries))
+  search
+}
 
-  while search.queue.pop((a, b) => a < b) is some((_, index)) {
-    node = search.nodes[index]
-    if node.ending(scene, itineraries) is some(facings) {
-      return Draft {
-        routes: [search.route_to(index, 0, facings[0]), search.route_to(index, 1, facings[1])],
-      }
+// Goes on until it has a draft, or more than `max_nodes` nodes, or nothing left to try.
+fn Search.run(edit self, max_nodes: Int) -> Draft? {
+  while @nodes.size <= max_nodes and @agenda.pop() is some(index) {
+    node = @nodes[index]
+    if node.ending(@scene, @itineraries) is some(facings) {
+      return Draft { routes: [@route_to(index, 0, facings[0]), @route_to(index, 1, facings[1])] }
     }
 
-    if search.nodes.size > max_nodes { fail search.failure(is_impossible: false) }
-
     (first_from, second_from) = (node.stances[0].spot.square, node.stances[1].spot.square)
-    seconds = node.stances[1].next_stances(itineraries[1])
-    for first in node.stances[0].next_stances(itineraries[0]) {
+    seconds = node.stances[1].next_stances(@itineraries[1])
+    for first in node.stances[0].next_stances(@itineraries[0]) {
       for second in seconds {
         if show.trade_places(first_from, first.spot.square, second_from, second.spot.square) {
           continue
         }
 
         (stances, tick) = ([first, second], node.tick + 1)
-        countdowns = timetable.advance(
+        countdowns = @timetable.advance(
           node.countdowns,
           spots_of(node.stances),
           spots_of(stances),
           tick,
         ) else continue
-        search.offer(scene.plan, itineraries, Node { stances, tick, parent: index, countdowns })
+        @offer(Node { stances, tick, parent: index, countdowns })
       }
     }
   }
 
-  fail search.failure(is_impossible: true)
+  none
+}
+
+// A hasty search nearly always needs fewer nodes than this, unless it's stuck.
+const head_start = 100_000
+
+// The hasty search goes first, since its drafts have the least waiting. If it seems stuck, a wary
+// one has a try, with half as much room, before it goes on.
+pub fn find(scene: Scene, itineraries: [Itinerary; 2], max_nodes: Int) -> Draft {
+  timetable = Timetable.new(scene, itineraries) catch _ {
+    can_start = starting_node(itineraries).safe_stances(scene.plan) is not none
+    fail NoDraft { is_impossible: true, errands_done: if can_start { [0, 0] } else { none } }
+  }
+
+  var hasty = Search.new(scene, itineraries, timetable, :hasty), is_hopeless = false
+  if hasty.run(min(head_start, max_nodes)) is some(draft) { return draft }
+  if timetable.has_countdowns() and not hasty.agenda.is_empty() {
+    var wary = Search.new(scene, itineraries, timetable, :wary)
+    if wary.run(max_nodes / 2) is some(draft) { return draft }
+    is_hopeless = wary.agenda.is_empty()
+  }
+
+  hasty.run(max_nodes)
+    else fail hasty.failure(is_impossible: is_hopeless or hasty.agenda.is_empty())
 }

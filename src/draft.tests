@@ -276,6 +276,18 @@ test "and so is one with cues" (seed: Int, is_corridor: Bool) {
   )
 }
 
+test "a wary search comes to the same verdict" (seed: Int, is_corridor: Bool) {
+  set_time_limit(120s)
+  (width, height) = if is_corridor { (1, 5) } else { (2, 2) }
+  scene = Sketch.new(seed, width, height, max_errands: 3).with_cues(seed, chance: 0.5).scene
+  itineraries = ([Itinerary.new(scene, :first), Itinerary.new(scene, :second)]) catch _ { return }
+  timetable = Timetable.new(scene, itineraries) catch _ { return }
+  var search = Search.new(scene, itineraries, timetable, :wary)
+  show = search.run(100_000).map(draft => draft.to_show(scene))
+  expect (show is not none) == model_is_possible(scene)
+  expect show is not none or search.agenda.is_empty()
+}
+
 test "they're said to be in view from the start only if no way of facing would help" (seed: Int) {
   scene = Sketch.new(seed, 3, 3, max_errands: 0).scene
   is_in_view = model_starts(scene.first)

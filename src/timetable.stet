@@ -131,3 +131,22 @@ pub fn Timetable.advance(
 
   Frozen.of(running.sorted_by(start => start.errand))
 }
+
+// Whether any errand starts a countdown.
+pub fn Timetable.has_countdowns(self) -> Bool { @last_follower.any(last => last is not none) }
+
+// How many ticks the neighbors could still lose from these spots, before a countdown runs out.
+pub fn Timetable.ticks_to_spare(self, countdown: Start, spots: [Spot; 2], tick: Int) -> Int {
+  gaps = @gaps_to[countdown.errand] else panic("a countdown's errand has a part in a cue")
+  spare = Role.all.filter_map(role => {
+    (spot, itinerary) = (spots[Int(role)], @itineraries[Int(role)])
+    next = spot.errands_done + if spot.ticks_worked > 0 { 1 } else { 0 }
+    if next == @scene.neighbor(role).errands.size { return none }
+
+    latest = countdown.tick - try gaps[errand_number(@scene, role, next)]
+    soonest = tick + itinerary.ticks_left(spot) - itinerary.ticks_from_errand(next) + 1
+    latest - soonest
+  })
+
+  spare.min() else panic("a countdown leads to an errand that hasn't begun")
+}
