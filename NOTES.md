@@ -1,7 +1,7 @@
 # Notes
 
 ## Open questions
-- What should `--fidget` do when a look would show a neighbor the other? The ticket asks for a look on every 4th tick, but rule 1 outranks it. So that one look is left out, and the tick stays a shoelace. The count goes on as if it had been made, so the next look is still to the other side.
+None.
 
 ## Rules that must always hold
 1. Neither neighbor sees the other on any tick before the final meeting, or at all if there's no meeting.
@@ -21,9 +21,8 @@
 
 ## Other rules
 - Sight is 45 degrees to each side, at any range. A body fills the middle half of its square each way, and any glimpse of it counts, however thin. The figures are drawn a little wider, so a cone may touch a shoulder's tip.
-- The rules are about ticks. The film glides between them, and a cone may brush the other neighbor on the way.
 - A pillar or a shut door blocks its whole square. A line of sight may graze a corner, but not squeeze between two that touch.
-- A late neighbor waits 1 to 3 ticks at the start, and then plays the same part. A near miss is about its own tick, even if that delay would have given them away sooner. The other doesn't wait for them, so the delay may break a cue.
+- A late neighbor waits 1 to 3 ticks at the start, and then plays the same part. The other doesn't wait for them, so the delay may break a cue.
 - A meeting is never the first tick, so two who start face to face are refused.
 - An errand begins no sooner than the tick after arriving at its place, and can't be interrupted.
 - A neighbor who has finished stays in the building, and still mustn't see or be seen.
@@ -37,7 +36,7 @@
 - Cues that only fail because walking or turning takes time are refused like any other impossible scene. Its "At best" counts only attempts that could still have kept every cue, so it may be 0 errands each.
 - The list's cues are in order of tick, with the scene's first neighbor first on a tie. A scene with no cues has no "Cues" heading.
 - Each cue has its own freeze, as long as a close call's and with no ghost. On a shared tick the close call comes first, then the cues as listed, and then any closing card. A cue's card is up only during its freeze.
-- Near misses fewer than 6 ticks apart count as one, even in a long chain. The funniest is listed, though another may be nearer.
+- Of near misses fewer than 6 ticks apart, the funniest is listed, though another may be nearer. A long chain of them may give several calls, at least 6 ticks apart.
 - For "Only", turning one square of the card's kind into floor has to let the watcher see the other, as both really stand and face. A corner's kind is a wall or the outside, and a bump's watcher is the one on time. Otherwise the card begins "A pillar" or "A corner".
 - A bump with nothing between them reads "They miss each other by a whisker.", and never that someone is looking the other way.
 - A card says that a door shuts only if the late neighbor has left it in the last 3 ticks, and nobody is in it now.

@@ -114,7 +114,7 @@ A wait is an unbroken run of ticks on which a neighbor ties a shoelace while fac
 isn't one, and neither is "all done". With `--fidget`, the neighbor looks 90 degrees to their own left
 on a wait's 4th tick, to their right on its 8th, to the left on its 12th, and so on. A look lasts one
 tick, and the script calls it "look left" or "look right". There's none on a wait's last tick, and
-one that would show them the other neighbor is left out.
+one that would show them the other neighbor is left out. The count goes on as if it had been made.
 
 Everyone's squares and errands are the same as without `--fidget`. The list and the film are of the
 show with its looks in it, so the close calls may differ.
@@ -124,9 +124,14 @@ show with its looks in it, so the close calls may differ.
 On each tick, a neighbor may step north, south, east or west, and turn their head by up to 90
 degrees. They can walk while looking to the side, but not backward. They see 45 degrees to each side
 of the nose, as far as a wall, a pillar or a shut door. A door is open while someone stands in it.
+These rules are about ticks. The film glides between them, and may show one neighbor facing the other
+on the way.
 
 A near miss is a tick that would have been a sighting if one neighbor had been running 1 to 3 ticks
-late. The film freezes on each, and shows a ghost where the late one would have been, with a dotted
+late. It's only about that tick, so the same delay may have given them away sooner. A long chain of
+near misses may give several close calls, at least 6 ticks apart.
+
+The film freezes on each call, and shows a ghost where the late one would have been, with a dotted
 glance from the watcher to a part of the other that would have been in view. A card says "Only a
 pillar" or "Only a corner" just when taking away one such square would let the watcher see. A label
 that would cover a neighbor or the ghost moves aside for the freeze, or steps out if there's no room.
@@ -168,6 +173,7 @@ refused that way can't be played by the rules above. Which lines are blamed is o
 **Only tested.**
 - The search finds a choreography that passes the check, and calls a scene impossible only if it is. That's compared with trying everything on tiny plans, with cues and without.
 - A plot still plays when a `within` is loosened. That's tried on wash day's plan, with random plots in which one errand holds up another.
+- `--effort 5` takes about 5 times as long. slow/effort.sh times that on one hard scene with cues.
 - Cues that clash are always found, and none that's listed could be left out. That's compared with trying every timing of a few errands.
 - Sight past walls, pillars and doors is compared with a separate slow model, in src/sight_model.tests, on random plans and for every two pillars in a small room.
 - Looks never fail the check, so a scene plays with `--fidget` if it plays without. For random shows, the script with looks is compared with one that's worked out from the script without.
