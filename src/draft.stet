@@ -4,7 +4,6 @@
 // unless it runs out of room. Along a given pair of routes, where one neighbor looks doesn't affect
 // where the other may. So a node holds every facing that each could have by then, and the turns of
 // the head are only chosen at the end.
-import arrays
 import ./agenda { Agenda }
 import ./itinerary { Itinerary, Spot, Step, to_part }
 import ./meeting
@@ -71,9 +70,12 @@ type Search {
   // A new node is compared with so many others at most, so it takes no longer as the search grows.
   claim every _, rivals in @reached_in_time { rivals.size <= max_rivals }
 
+fn starting_stance(itinerary: Itinerary) -> Stance {
+  Stance { spot: itinerary.start(), facings: itinerary.start_facings() }
+}
+
 fn starting_node(itineraries: [Itinerary; 2]) -> Node {
-  stances =
-    arrays.map(itineraries, own => Stance { spot: own.start(), facings: own.start_facings() })
+  stances = [starting_stance(itineraries[0]), starting_stance(itineraries[1])]
   Node { stances, tick: 0, parent: none, countdowns: Frozen.of([]) }
 }
 
