@@ -220,7 +220,7 @@ fn miss_on(show: Show, tick: Int) -> NearMiss? {
 pub fn find_all(show: Show) -> List<NearMiss> {
   claim every miss in result { is_true_of(show, miss) }
 
-  // These two spell out the numbers in NOTES.md, so that they judge the constants too.
+  // These two spell out the numbers in README.md, so that they judge the constants too.
   claim every i in 1..result.size { result[i - 1].tick + 6 <= result[i].tick }
   claim if result.is_empty() {
     every tick in 0..show.unseen_ticks {
