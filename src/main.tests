@@ -26,7 +26,7 @@ const visits = """
   meet at M
   """
 
-fn with_tool(commands: fn()) {
+pub fn with_tool(commands: fn()) {
   scenarios.run(main, autostart: false, files: [("errand", errand)], commands)
 }
 
@@ -105,7 +105,7 @@ test "a picture that can't be saved exits with 3" with scenarios {
   with_tool(() => { expect run_command("errand -o nowhere/a.svg").exit_code == 3 })
 }
 
-fn failure(exit_code: u8, message: Str) -> CommandResult {
+pub fn failure(exit_code: u8, message: Str) -> CommandResult {
   CommandResult { exit_code, stderr: "farce: {message}\n" }
 }
 
