@@ -2,13 +2,12 @@
 import markup
 import /src/activity { Activity }
 import /src/near_miss { NearMiss }
-import /src/on_cue { OnCue }
 import /src/plan { Plan, Square }
 import /src/scene { Role }
 import /src/show { Show }
 import /src/sight
 import ./ink { Lettering, black, side }
-import ./reel { Reel, Span }
+import ./reel { Freeze, Reel, Span }
 
 const shoe: Html = """
   <path d='M-11 -5h8l3 4q11 1 11 6v2h-22z' fill='#8a5a32' stroke='#231b16' stroke-width='1.2' stroke-linejoin='round'/>
@@ -134,42 +133,33 @@ fn Label.elsewhere(self, plan: Plan, taken: [Area]) -> Bubble? {
   none
 }
 
-data Freeze { tick: Int, span: Span, ghost: Square? = none }
-
-// Those for close calls and those for cues, in order.
-fn freezes_of(show: Show, misses: [NearMiss], cues: [OnCue], reel: Reel) -> List<Freeze> {
-  var found = misses.map(miss => Freeze {
-    tick: miss.tick,
-    span: reel.gag_freeze(miss.tick),
-    ghost: miss.pose_if_late(show, miss.late).square,
-  })
-
-  for index, cue in cues {
-    found.push(Freeze { tick: cue.tick, span: reel.cue_freeze(index) })
-  }
-
-  found.sorted_by(freeze => freeze.span.start)
-}
-
 // Each neighbor's labels, in order.
 pub type Labels { by_role: [List<Label>; 2] }
 
-pub fn Labels.new(show: Show, misses: [NearMiss], cues: [OnCue], reel: Reel) -> Labels {
+pub fn Labels.new(show: Show, reel: Reel) -> Labels {
   var labels = Labels { by_role: [labels_of(show, :first), labels_of(show, :second)] }
-  for freeze in freezes_of(show, misses, cues, reel) { labels.make_way(show, freeze) }
+  for freeze in reel.freezes {
+    labels.make_way(show.scene.plan, freeze, figures_in(show, freeze))
+  }
+
   labels
 }
 
-// Has any label that would cover someone in this freeze dodge them, and the other label too.
-fn Labels.make_way(edit self, show: Show, freeze: Freeze) {
-  var figures = Role.all.map(role => area_of_figure(show.pose(role, freeze.tick).square))
-  if freeze.ghost is some(square) { figures.push(area_of_figure(square)) }
+// The room that both neighbors take in a freeze, and any ghost.
+fn figures_in(show: Show, freeze: Freeze) -> List<Area> {
+  var poses = Role.all.map(role => show.pose(role, freeze.highlight.tick()))
+  if freeze.highlight is :close_call(miss) { poses.push(miss.pose_if_late(show, miss.late)) }
+  poses.map(pose => area_of_figure(pose.square))
+}
 
+// Has any label that would cover one of the freeze's figures dodge them, and the other label too.
+fn Labels.make_way(edit self, plan: Plan, freeze: Freeze, figures: [Area]) {
+  tick = freeze.highlight.tick()
   var taken = copy figures, in_the_way = List<(Int, Int)>()
   for role, labels in @by_role {
-    index = labels.partition_point(label => label.end <= freeze.tick)
+    index = labels.partition_point(label => label.end <= tick)
     label = labels.get(index) else continue
-    if label.start > freeze.tick { continue }
+    if label.start > tick { continue }
     if figures.any(figure => figure.overlaps(label.usual.area)) {
       in_the_way.push((role, index))
     } else {
@@ -179,7 +169,7 @@ fn Labels.make_way(edit self, show: Show, freeze: Freeze) {
 
   for (role, index) in in_the_way {
     edit label = @by_role[role][index]
-    bubble = label.elsewhere(show.scene.plan, taken)
+    bubble = label.elsewhere(plan, taken)
     if bubble is some(moved) { taken.push(moved.area) }
     label.dodges.push(Dodge { freeze: freeze.span, bubble })
   }
@@ -228,7 +218,7 @@ fn glance(plan: Plan, eye: Square, target: Square) -> Text {
 }
 
 // The late neighbor's outline where they would have been, and the glance that would have followed.
-pub fn ghost(show: Show, miss: NearMiss) -> Html {
+fn ghost(show: Show, miss: NearMiss) -> Html {
   late = miss.pose_if_late(show, miss.late)
   (x, y) = ink.middle_of(late.square)
   eye = miss.pose_if_late(show, miss.watcher).square
@@ -239,4 +229,12 @@ pub fn ghost(show: Show, miss: NearMiss) -> Html {
     <ellipse cx='-2' rx='10.5' ry='17'/><ellipse cx='12' rx='6' ry='3.4'/><circle r='9.5'/>
     </g>
     """
+}
+
+// Each close call's ghost is up for just its freeze.
+pub fn ghosts(show: Show, reel: Reel) -> List<Html> {
+  reel.freezes.filter_map(freeze => {
+    :close_call(miss) = freeze.highlight else return none
+    reel.shown_during([freeze.span], ghost(show, miss))
+  })
 }

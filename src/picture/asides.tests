@@ -1,12 +1,13 @@
 import /src/fidget
+import /src/on_cue { OnCue }
 import /src/stage { part_of, scene_of }
 import ./typeface
 import ./viewer { Film }
 
 // Ada's labels, in a film with no freezes.
 fn labels_in(show: Show) -> Text {
-  reel = Reel.new(show.ticks(), [])
-  Labels.new(show, [], [], reel).drawing(reel, :first).text()
+  reel = Reel.new(show.ticks())
+  Labels.new(show, reel).drawing(reel, :first).text()
 }
 
 test "a shoelace gets one label for the whole wait, and an errand gets its own" {
@@ -33,9 +34,14 @@ fn dodges_with(bert: (Int, Int), ghost: (Int, Int)) -> List<Area?> {
   var scene = scene_of(rows.map(row => row[..]))
   scene.first.name = "Adaline"
   show = Show.new(scene, part_of("4,2,north"), part_of("{bert.0},{bert.1},south"))
-  var labels = Labels.new(show, [], [], Reel.new(1, []))
-  span = Span { start: 0s, end: 1s }
-  labels.make_way(show, Freeze { tick: 0, span, ghost: Square { x: ghost.0, y: ghost.1 } })
+  var labels = Labels.new(show, Reel.new(1))
+  freeze = Freeze {
+    highlight: :cue(OnCue { tick: 0, role: :first, errand: 0 }),
+    span: Span { start: 0s, end: 1s },
+  }
+
+  figures = [(4, 2), bert, ghost].map(((x, y)) => area_of_figure(Square { x, y }))
+  labels.make_way(show.scene.plan, freeze, figures)
   labels.by_role[0][0].dodges.map(dodge => dodge.bubble?.area)
 }
 

@@ -1,7 +1,6 @@
 // The lettering around the stage: errand lists, title cards, a timeline and the closest calls.
 import markup
 import /src/near_miss { NearMiss }
-import /src/on_cue { OnCue }
 import /src/report
 import /src/scene { Cue, Neighbor, Role }
 import /src/show { Show }
@@ -112,8 +111,8 @@ fn lettered(headline: Str, detail: Str, width: Int) -> Html {
     """
 }
 
-pub fn title_cards(show: Show, misses: [NearMiss], cues: [OnCue], reel: Reel, width: Int) -> Html {
-  cards = cards_for(show, misses)
+pub fn title_cards(show: Show, reel: Reel, width: Int) -> Html {
+  cards = cards_for(show, reel.close_calls())
   shown = List.filled_by(cards.size, index => {
     card = cards[index]
     end = cards.get(index + 1)?.tick else show.ticks()
@@ -128,9 +127,10 @@ pub fn title_cards(show: Show, misses: [NearMiss], cues: [OnCue], reel: Reel, wi
 
   // A cue's card and the last card cover whichever one is up.
   backing: Html = "<rect x='6' y='6' width='{width - 12}' height='{title_card_height - 12}' rx='6' fill='#15100c' stroke='{gold}' stroke-width='.7'/>"
-  on_cues = List.filled_by(cues.size, index => {
-    card = lettered("Right on cue.", report.cue_sentence(show, cues[index]), width)
-    reel.shown_during([reel.cue_freeze(index)], "{backing}{card}")
+  on_cues = reel.freezes.filter_map(freeze => {
+    :cue(moment) = freeze.highlight else return none
+    card = lettered("Right on cue.", report.cue_sentence(show, moment), width)
+    reel.shown_during([freeze.span], "{backing}{card}")
   })
 
   """
@@ -141,14 +141,15 @@ pub fn title_cards(show: Show, misses: [NearMiss], cues: [OnCue], reel: Reel, wi
 
 // Each near miss is a numbered dot, and a marker runs along with the film. Each cue is a diamond on
 // a stalk, which is tall enough to show above a dot.
-pub fn timeline(show: Show, misses: [NearMiss], cues: [OnCue], reel: Reel, width: Int) -> Html {
+pub fn timeline(show: Show, reel: Reel, width: Int) -> Html {
   stops = List.filled_by(show.ticks(), tick => (tick * width / max(show.ticks() - 1, 1), 12))
   var parts: List<Html> = ["<path d='M0 12h{width}' stroke='{faded}' stroke-width='2'/>"]
-  for moment in cues {
+  for freeze in reel.freezes {
+    :cue(moment) = freeze.highlight else continue
     parts.push("<path d='M{stops[moment.tick].0} -10l6 6l-5 5v15h-2v-15l-5 -5z' fill='{green}'/>")
   }
 
-  for rank, miss in reverse near_miss.closest_first(misses) {
+  for rank, miss in reverse near_miss.closest_first(reel.close_calls()) {
     x = stops[miss.tick].0
     parts.push(
       if rank < calls_listed {

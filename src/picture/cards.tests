@@ -25,6 +25,6 @@ test "a near miss's card doesn't stay up through a long lull" {
 }
 
 test "an errand is listed with its place" {
-  list = errand_list(two_doors(), Reel.new(4, []), :first, 300).text()
+  list = errand_list(two_doors(), Reel.new(4), :first, 300).text()
   expect list.contains(">feed the cat<") and list.contains(">M<")
 }

@@ -19,7 +19,7 @@ test "a door lies along its wall" {
 }
 
 test "a figure follows its part's squares and facings" {
-  drawing = figure(two_doors(), Reel.new(5, []), :second).text()
+  drawing = figure(two_doors(), Reel.new(5), :second).text()
   expect drawing.contains("values='260 20;260 20;220 20;260 20;260 20'")
   expect drawing.contains("values='0;0;-90;-135;-90;-90'")
 }

@@ -1,7 +1,6 @@
 // Lays out the whole picture as a frame of film, with the stage in it.
 import markup
 import /src/near_miss { NearMiss }
-import /src/on_cue
 import /src/plan { Plan }
 import /src/scene { Role }
 import /src/show { Show }
@@ -9,6 +8,7 @@ import ./asides { Labels }
 import ./cards
 import ./cast
 import ./cones
+import ./highlight
 import ./ink { Lettering, black, cream, gold, side }
 import ./reel { Reel }
 import ./scenery
@@ -42,15 +42,7 @@ fn room_for_labels(plan: Plan, height: Int, overhang: Int) -> Int {
   max(lacking, 0)
 }
 
-fn stage(
-  show: Show,
-  misses: [NearMiss],
-  labels: Labels,
-  reel: Reel,
-  y: Int,
-  height: Int,
-  has_cones: Bool,
-) -> Html {
+fn stage(show: Show, labels: Labels, reel: Reel, y: Int, height: Int, has_cones: Bool) -> Html {
   plan = show.scene.plan
   scale = stage_scale(plan)
   left = F64(margin) + (F64(stage_width) - F64(plan.width * side) * scale) / 2.0
@@ -61,8 +53,7 @@ fn stage(
     []
   }
 
-  ghosts =
-    misses.map(miss => reel.shown_during([reel.gag_freeze(miss.tick)], asides.ghost(show, miss)))
+  ghosts = asides.ghosts(show, reel)
   """
     <g transform='translate({left.to_fixed(1)} {top.to_fixed(1)}) scale({scale.to_fixed(5)})'>
     {scenery.floors(plan)}{views}{scenery.walls(plan)}{cast.doors(show, reel)}
@@ -103,12 +94,11 @@ pub fn svg(show: Show, misses: [NearMiss], has_cones: Bool) -> Text {
   proved require every i in 1..misses.size { misses[i - 1].tick < misses[i].tick }
 
   plan = show.scene.plan
-  cues = on_cue.find_all(show)
-  reel = Reel.new(show.ticks(), misses.map(miss => miss.tick), cues.map(moment => moment.tick))
+  reel = Reel.new(show.ticks(), highlight.find_all(show, misses))
   stage_height =
     (F64(plan.height * side) * stage_scale(plan)).to_int_clamped(min_stage_height, max_stage_height)
   inner_width = width - 2 * margin
-  labels = Labels.new(show, misses, cues, reel)
+  labels = Labels.new(show, reel)
   (above, below) = labels.overhang(plan)
   stage_y = stage_top + room_for_labels(plan, stage_height, above)
   cards_top = stage_y + stage_height + room_for_labels(plan, stage_height, below) + gap
@@ -121,10 +111,10 @@ pub fn svg(show: Show, misses: [NearMiss], has_cones: Bool) -> Text {
     film_strip(height),
     ink.write(show.scene.title, width / 2, 64, heading),
     errand_lists(show, reel, stage_height),
-    placed(margin, cards_top, cards.title_cards(show, misses, cues, reel, inner_width)),
-    placed(margin, timeline_top, cards.timeline(show, misses, cues, reel, inner_width)),
+    placed(margin, cards_top, cards.title_cards(show, reel, inner_width)),
+    placed(margin, timeline_top, cards.timeline(show, reel, inner_width)),
     placed(margin, calls_top, cards.call_list(show, misses, inner_width)),
-    stage(show, misses, labels, reel, stage_y, stage_height, has_cones),
+    stage(show, labels, reel, stage_y, stage_height, has_cones),
   ]
 
   picture: Html = """

@@ -2,31 +2,37 @@
 // spans the whole film and loops, so they all stay in step. A viewer that can't animate shows
 // tick 0.
 import markup
+import /src/near_miss { NearMiss }
+import ./highlight { Highlight }
 
 const step_time = 340ms
 const opening_pause = 1.8s
-const gag_pause = 1.7s
+const freeze_time = 1.7s
 const closing_pause = 4s
 
 // When a tick's poses are reached, and when they're left.
 data Frame { arrival: Duration, departure: Duration }
 
-// `cue_pauses` has the time when the freeze for each cue begins.
-pub type Reel { frames: List<Frame>, cue_pauses: List<Duration> }
+// A stretch of the film's time.
+pub data Span { start: Duration, end: Duration }
 
-// The film freezes for a moment on each of the `gag_ticks`, and then once more for each time that a
-// tick is among the `cue_ticks`.
-pub fn Reel.new(ticks: Size, gag_ticks: [Int], cue_ticks: [Int] = []) -> Reel {
-  require ticks >= 1 and cue_ticks.is_sorted()
+// The film stands still during `span`, so that the audience can take in the highlight.
+pub data Freeze { highlight: Highlight, span: Span }
 
-  var frames = List<Frame>(), cue_pauses = List<Duration>(), arrival = 0s
+// There's a frame for each tick. The freezes are in order, and don't overlap.
+pub type Reel { frames: List<Frame>, pub readonly freezes: List<Freeze> }
+
+pub fn Reel.new(ticks: Size, highlights: [Highlight] = []) -> Reel {
+  require ticks >= 1 and highlights.map(highlight => highlight.tick()).is_sorted()
+
+  var frames = List<Frame>(), freezes = List<Freeze>(), arrival = 0s
   for tick in 0..ticks {
     var departure = arrival
     if tick == 0 { departure += opening_pause }
-    if gag_ticks.has(tick) { departure += gag_pause }
-    while cue_ticks.get(cue_pauses.size) == tick {
-      cue_pauses.push(departure)
-      departure += gag_pause
+    while highlights.get(freezes.size) is some(highlight) and highlight.tick() == tick {
+      span = Span { start: departure, end: departure + freeze_time }
+      freezes.push(Freeze { highlight, span })
+      departure = span.end
     }
 
     if tick == ticks - 1 { departure += closing_pause }
@@ -34,7 +40,19 @@ pub fn Reel.new(ticks: Size, gag_ticks: [Int], cue_ticks: [Int] = []) -> Reel {
     arrival = departure + step_time
   }
 
-  Reel { frames, cue_pauses }
+  // If the film ends on a close call, its ghost stays through the closing card.
+  if edit freezes.last() is some(last)
+      and last.highlight is :close_call(miss)
+      and miss.tick == ticks - 1 {
+    last.span.end += closing_pause
+  }
+
+  Reel { frames, freezes }
+}
+
+// The near misses that it freezes on, in order.
+pub fn Reel.close_calls(self) -> List<NearMiss> {
+  @freezes.filter_map(freeze => if freeze.highlight is :close_call(miss) { miss } else { none })
 }
 
 fn Reel.length(self) -> Duration { @frames[@frames.size - 1].departure }
@@ -92,21 +110,6 @@ pub fn Reel.turning(self, angles: [Int], content: Html) -> Html {
   "<g transform='rotate({values[0]})'>{motion}{content}</g>"
 }
 
-// A stretch of the film's time.
-pub data Span { start: Duration, end: Duration }
-
-// The freeze on `tick`, until any cue takes its turn.
-pub fn Reel.gag_freeze(self, tick: Int) -> Span {
-  Frame { arrival, departure } = @frames[tick]
-  end = @cue_pauses.first_where(start => arrival <= start < departure) else departure
-  Span { start: arrival, end }
-}
-
-// The freeze for the cue with this index in `cue_ticks`.
-pub fn Reel.cue_freeze(self, index: Int) -> Span {
-  Span { start: @cue_pauses[index], end: @cue_pauses[index] + gag_pause }
-}
-
 // Shows `content` during some spans, which are in order and don't touch.
 pub fn Reel.shown_during(self, spans: [Span], content: Html) -> Html {
   var keys = List<Key>()
@@ -133,7 +136,7 @@ pub fn Reel.shown(self, start: Int, end: Int, content: Html, breaks: [Span] = []
   @shown_during(spans.filter(span => span.start < span.end), content)
 }
 
-// Shows `content` for the last moments of the film, after any gag or cue on its last tick.
+// Shows `content` for the last moments of the film, after any freeze on its last tick.
 pub fn Reel.shown_at_close(self, content: Html) -> Html {
   @shown_during([Span { start: @length() - closing_pause, end: @length() }], content)
 }
