@@ -4,12 +4,13 @@ import /src/near_miss { NearMiss }
 import /src/plan { Plan }
 import /src/scene { Role }
 import /src/show { Show }
-import ./asides { Labels }
 import ./cards
 import ./cast
 import ./cones
+import ./ghosts
 import ./highlight
 import ./ink { Lettering, black, cream, gold, side }
+import ./labels { Labels }
 import ./reel { Reel }
 import ./scenery
 
@@ -53,11 +54,10 @@ fn stage(show: Show, labels: Labels, reel: Reel, y: Int, height: Int, has_cones:
     []
   }
 
-  ghosts = asides.ghosts(show, reel)
   """
     <g transform='translate({left.to_fixed(1)} {top.to_fixed(1)}) scale({scale.to_fixed(5)})'>
     {scenery.floors(plan)}{views}{scenery.walls(plan)}{cast.doors(show, reel)}
-    {ghosts}{cast.figure(show, reel, :first)}{cast.figure(show, reel, :second)}
+    {ghosts.drawings(show, reel)}{cast.figure(show, reel, :first)}{cast.figure(show, reel, :second)}
     {labels.drawing(reel, :first)}{labels.drawing(reel, :second)}</g>
 
     """

@@ -56,20 +56,6 @@ test "a label stays put in a freeze if it can, or else slides, changes sides or 
   expect dodges_with(bert: (4, 3), ghost: (4, 1)) == [none]
 }
 
-test "the ghost stands where the late neighbor would have been seen" {
-  ada = part_of("2,0,west 1,0,west 0,0,west")
-  show = Show.new(scene_of([".+A..+B"]), ada, part_of("6,0,west 6,0,west 5,0,west"))
-  drawing = ghost(show, near_miss.find_all(show)[0]).text()
-  expect drawing.contains("translate(60 20) rotate(180)") and drawing.contains("M220 20L60 20")
-}
-
-test "the glance goes past a pillar, to the shoulder that would have shown" {
-  scene = scene_of(["#######", "#A....#", "#..o..#", "#....B#", "#######"])
-  ada = part_of("1,1,east 2,1,east 3,1,east")
-  show = Show.new(scene, ada, part_of("5,3,northwest 4,3,northwest 3,3,west"))
-  expect ghost(show, near_miss.find_all(show)[0]).text().contains("M180 140L150 50")
-}
-
 fn expect_words_fit(words: Str) {
   caption = Caption { role: :first, square: Square { x: 0, y: 0 }, words }
   film = Film.parse("<g>{caption.bubble(Plan.parse(["A#B"]), is_above: true).drawing.xml()}</g>")

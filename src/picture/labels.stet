@@ -1,11 +1,9 @@
-// What's drawn over the stage for the audience: who's doing what, and what nearly happened.
+// The labels that say who's doing what, and where each goes so that it hides nobody in a freeze.
 import markup
 import /src/activity { Activity }
-import /src/near_miss { NearMiss }
 import /src/plan { Plan, Square }
 import /src/scene { Role }
 import /src/show { Show }
-import /src/sight
 import ./ink { Lettering, black, side }
 import ./reel { Freeze, Reel, Span }
 
@@ -19,8 +17,29 @@ const shoe: Html = """
 // How far a figure can reach from the middle of its square, which it does to bend over a shoelace.
 const figure_reach = 25
 
+// A bubble's outline is centered on its edge, so half of it sticks out.
+const bubble_height = 26
+const outline_width = 2
+
+// From the middle of a bubble to the top or the bottom of its outline.
+const bubble_reach = (bubble_height + outline_width) / 2
+
+// From the middle of a figure to the middle of its bubble, which is then just clear of it.
+const bubble_distance = figure_reach + bubble_reach
+
+// A tail starts inside its bubble, this far from the middle.
+const tail_inset = 9
+
 // A label that's slid aside still reaches this far past the middle of its tail.
 const tail_room = 14
+
+// Words shrink if they'd be wider than this.
+const max_words_width = 7 * side
+const words_size = 15
+
+// The room at each end of a bubble, and the room for an icon before its words.
+const padding = 8
+const icon_room = 28
 
 // It's in the stage's units, and may lie beyond the plan.
 data Area { left: Int, top: Int, right: Int, bottom: Int }
@@ -49,18 +68,18 @@ data Bubble { area: Area, drawing: Html }
 // allows.
 fn Caption.bubble(self, plan: Plan, is_above: Bool, slide: Int = 0) -> Bubble {
   (x, y) = ink.middle_of(@square)
-  middle = if is_above { y - 39 } else { y + 39 }
-  tail = if is_above { 9 } else { -9 }
+  middle = if is_above { y - bubble_distance } else { y + bubble_distance }
+  tail = if is_above { tail_inset } else { -tail_inset }
 
-  icon_width = if @icon is none { 0 } else { 28 }
-  words_width = min(ink.text_width(@words, 15), 7 * side)
-  width = words_width + icon_width + 16
+  icon_width = if @icon is none { 0 } else { icon_room }
+  words_width = min(ink.text_width(@words, words_size), max_words_width)
+  width = words_width + icon_width + 2 * padding
 
   // It stays over the stage if it can.
   wanted = x - width / 2 + slide * max(width / 2 - tail_room, 0)
   left = max(min(wanted, plan.width * side - width), 0)
 
-  style = Lettering { size: 15, max_width: words_width, color: black, anchor: :middle }
+  style = Lettering { size: words_size, max_width: words_width, color: black, anchor: :middle }
   picture: Html = if @icon is some(sketch) {
     "<g transform='translate({left + 20} {middle + 1})'>{sketch}</g>"
   } else {
@@ -69,11 +88,17 @@ fn Caption.bubble(self, plan: Plan, is_above: Bool, slide: Int = 0) -> Bubble {
 
   drawing: Html = """
     <path d='M{x - 6} {middle + tail}l6 {tail + tail / 2}l6 {-tail - tail / 2}z' fill='{ink.coat(@role)}'/>
-    <rect x='{left}' y='{middle - 13}' width='{width}' height='26' rx='10' fill='#fffdf6' stroke='{ink.coat(@role)}' stroke-width='2'/>
+    <rect x='{left}' y='{middle - bubble_height / 2}' width='{width}' height='{bubble_height}' rx='10' fill='#fffdf6' stroke='{ink.coat(@role)}' stroke-width='{outline_width}'/>
     {picture}{ink.write(@words, left + (width + icon_width) / 2, middle + 5, style)}
     """
 
-  area = Area { left: left - 1, top: middle - 14, right: left + width + 1, bottom: middle + 14 }
+  area = Area {
+    left: left - outline_width / 2,
+    top: middle - bubble_reach,
+    right: left + width + outline_width / 2,
+    bottom: middle + bubble_reach,
+  }
+
   Bubble { area, drawing }
 }
 
@@ -203,38 +228,4 @@ pub fn Labels.overhang(self, plan: Plan) -> (Int, Int) {
   }
 
   (above, below)
-}
-
-// A path from the middle of `eye` to a part of the body on `target` that's in view from there.
-fn glance(plan: Plan, eye: Square, target: Square) -> Text {
-  :clear(aim) = sight.view_of(plan, eye, target) else panic("a near miss would be a sighting")
-  (x, y) = ink.middle_of(eye)
-  if eye == target { return "M{x} {y}L{x} {y}" }
-
-  // A line that leads to a body is on it after as many steps, across and down, as its middle is.
-  length = F64(side * eye.steps_to(target)) / F64(aim.run.abs() + aim.rise.abs())
-  (end_x, end_y) = (F64(x) + length * F64(aim.run), F64(y) + length * F64(aim.rise))
-  "M{x} {y}L{(100.0 * end_x).round() / 100.0} {(100.0 * end_y).round() / 100.0}"
-}
-
-// The late neighbor's outline where they would have been, and the glance that would have followed.
-fn ghost(show: Show, miss: NearMiss) -> Html {
-  late = miss.pose_if_late(show, miss.late)
-  (x, y) = ink.middle_of(late.square)
-  eye = miss.pose_if_late(show, miss.watcher).square
-  target = miss.pose_if_late(show, miss.watcher.other()).square
-  """
-    <path d='{glance(show.scene.plan, eye, target)}' stroke='{ink.coat(miss.watcher)}' stroke-width='4' stroke-linecap='round' stroke-dasharray='0 9'/>
-    <g transform='translate({x} {y}) rotate({45 * Int(late.facing) - 90})' fill='#fff' fill-opacity='.7' stroke='{ink.coat(miss.late)}' stroke-width='2' stroke-dasharray='4 2.5'>
-    <ellipse cx='-2' rx='10.5' ry='17'/><ellipse cx='12' rx='6' ry='3.4'/><circle r='9.5'/>
-    </g>
-    """
-}
-
-// Each close call's ghost is up for just its freeze.
-pub fn ghosts(show: Show, reel: Reel) -> List<Html> {
-  reel.freezes.filter_map(freeze => {
-    :close_call(miss) = freeze.highlight else return none
-    reel.shown_during([freeze.span], ghost(show, miss))
-  })
 }
