@@ -67,7 +67,7 @@ test "any scene that can be played is, however narrow the search" (
   width: u8,
 ) {
   show = direct(tiny.scene(), seed, Budget { ..small_budget, width }) catch e {
-    expect e is Unreachable(_) | NoDraft(NoDraft { is_impossible: true, .. })
+    expect e is Unreachable(_) | NoDraft(:seen_from_start | :impossible(_))
     return
   }
 
@@ -88,7 +88,7 @@ test "any scene with cues that can be played is, however narrow the search" (see
     expect e is Clash(_)
       | SharedPlace(_)
       | Unreachable(_)
-      | NoDraft(NoDraft { is_impossible: true, .. })
+      | NoDraft(:seen_from_start | :impossible(_))
     return
   }
 

@@ -32,9 +32,11 @@ pub fn Draft.to_show(self, scene: Scene) -> Show {
   Show.new(scene, first, second) catch breach { panic("the search broke a rule: {breach}") }
 }
 
-// `errands_done` says, by role, how far the most promising attempt got. It's none if even the first
-// tick is a sighting.
-pub data NoDraft { is_impossible: Bool, errands_done: [Int; 2]? }
+// Why there's no draft. `errands_done` says, by role, how far the most promising attempt got.
+pub type NoDraft =
+  | seen_from_start  // The first tick is a sighting, however they face.
+  | impossible(errands_done: [Int; 2])
+  | gave_up(errands_done: [Int; 2])
 
 // One neighbor's half of a node.
 data Stance { spot: Spot, facings: Facings }
@@ -213,10 +215,12 @@ fn Search.route_to(self, last: Int, role: Int, last_facing: Facing) -> List<Step
   route.reversed()
 }
 
-fn Search.failure(self, is_impossible: Bool) -> NoDraft {
-  progress =
-    @nodes.map(node => [node.stances[0].spot.errands_done, node.stances[1].spot.errands_done])
-  NoDraft { is_impossible, errands_done: progress.max_by(done => done[0] + done[1]) }
+// The errands that each has done, at the node where they've done the most between them.
+fn Search.best_progress(self) -> [Int; 2] {
+  best = @nodes.max_by(node => node.stances.sum(stance => stance.spot.errands_done))
+    else panic("a search has its starting node")
+
+  [best.stances[0].spot.errands_done, best.stances[1].spot.errands_done]
 }
 
 fn Search.new(
@@ -267,10 +271,8 @@ const head_start = 100_000
 // The hasty search goes first, since its drafts have the least waiting. If it seems stuck, a wary
 // one has a try, with half as much room, before it goes on.
 pub fn find(scene: Scene, itineraries: [Itinerary; 2], max_nodes: Int) -> Draft {
-  timetable = Timetable.new(scene, itineraries) catch _ {
-    can_start = starting_node(itineraries).safe_stances(scene.plan) is not none
-    fail NoDraft { is_impossible: true, errands_done: if can_start { [0, 0] } else { none } }
-  }
+  if starting_node(itineraries).safe_stances(scene.plan) is none { fail NoDraft.seen_from_start }
+  timetable = Timetable.new(scene, itineraries) catch _ { fail NoDraft.impossible([0, 0]) }
 
   var hasty = Search.new(scene, itineraries, timetable, :hasty), is_hopeless = false
   if hasty.run(min(head_start, max_nodes)) is some(draft) { return draft }
@@ -280,6 +282,7 @@ pub fn find(scene: Scene, itineraries: [Itinerary; 2], max_nodes: Int) -> Draft 
     is_hopeless = wary.agenda.is_empty()
   }
 
-  hasty.run(max_nodes)
-    else fail hasty.failure(is_impossible: is_hopeless or hasty.agenda.is_empty())
+  if hasty.run(max_nodes) is some(draft) { return draft }
+  if is_hopeless or hasty.agenda.is_empty() { fail NoDraft.impossible(hasty.best_progress()) }
+  fail NoDraft.gave_up(hasty.best_progress())
 }

@@ -18,13 +18,10 @@ test "they pass in a corridor by way of an alcove" {
   expect [show.first, show.second].any(part => part.poses.any(pose => pose.square.y == 1))
 }
 
-expect drafted(swapping_homes(["A.......B"])) fails NoDraft { is_impossible: true, .. }
+expect drafted(swapping_homes(["A.......B"])) fails :impossible(_)
 
 test "running out of room isn't taken to mean that there's no way" {
-  expect drafted(swapping_homes(["A.......B", "##.######"]), max_nodes: 5) fails NoDraft {
-    is_impossible: false,
-    ..,
-  }
+  expect drafted(swapping_homes(["A.......B", "##.######"]), max_nodes: 5) fails :gave_up(_)
 }
 
 test "a meeting adds one tick, on which they see each other" {
@@ -82,15 +79,12 @@ test "a cue that leaves no time for a walk makes a scene impossible, however lar
   expect drafted(
     scene_of(rows.map(row => row[..]), ["ring at A"], bert),
     max_nodes: 100,
-  ) fails NoDraft { is_impossible: true, errands_done: some(_) }
+  ) fails :impossible(_)
 }
 
 test "the longest within doesn't keep the search from finding that there's no way" {
   bert = ["call at A after \"ring\" within 2147483647"]
-  expect drafted(scene_of(["A.......B"], ["ring at A", "call at B"], bert)) fails NoDraft {
-    is_impossible: true,
-    ..,
-  }
+  expect drafted(scene_of(["A.......B"], ["ring at A", "call at B"], bert)) fails :impossible(_)
 }
 
 // A plot on wash day's plan, in which Ada's fern holds up Bert's paper, though no cue says so.
@@ -249,7 +243,7 @@ fn model_is_possible(scene: Scene) -> Bool {
 
 fn expect_true_verdict(scene: Scene) {
   _ = drafted(scene) catch e {
-    expect e is Unreachable(_) | NoDraft(NoDraft { is_impossible: true, .. })
+    expect e is Unreachable(_) | NoDraft(:seen_from_start | :impossible(_))
     expect not model_is_possible(scene)
     return
   }
@@ -295,7 +289,7 @@ test "they're said to be in view from the start only if no way of facing would h
     or model_starts(scene.second).all(b => sight.sees(scene.plan, b.pose(), scene.first.start))
 
   if is_in_view {
-    expect drafted(Scene { ..scene, meeting: none }) fails NoDraft { errands_done: none, .. }
+    expect drafted(Scene { ..scene, meeting: none }) fails :seen_from_start
   } else {
     expect drafted(Scene { ..scene, meeting: none }) succeeds
   }

@@ -48,23 +48,26 @@ fn read_scene(path: Path?) -> Scene {
   }
 }
 
-fn explain(scene: Scene, failure: NoDraft) -> Text {
-  errands_done = failure.errands_done else return "one neighbor can see the other from the start"
-  has_cues =
-    Role.all.any(role => scene.neighbor(role).errands.any(errand => errand.cue is not none))
-  remedy = if has_cues { "loosening a cue, or another door" } else { "another door" }
-  verdict = if failure.is_impossible {
-    "there's no way to play this scene unseen. Try {remedy}, a pillar or an alcove"
-  } else {
-    "the search gave up, though there may be a way. Try a higher --effort"
-  }
-
+fn at_best(scene: Scene, errands_done: [Int; 2]) -> Text {
   progress = Role.all.map(role => {
     neighbor = scene.neighbor(role)
     "{neighbor.name} finished {errands_done[Int(role)]} of {neighbor.errands.size.with_noun("errand", "errands")}"
   })
 
-  "{verdict}. At best, {progress.join(" and ")}"
+  "At best, {progress.join(" and ")}"
+}
+
+fn explain(scene: Scene, failure: NoDraft) -> Text {
+  match failure {
+    :seen_from_start => "one neighbor can see the other from the start"
+    :impossible(errands_done) => {
+      has_cues =
+        Role.all.any(role => scene.neighbor(role).errands.any(errand => errand.cue is not none))
+      remedy = if has_cues { "loosening a cue, or another door" } else { "another door" }
+      "there's no way to play this scene unseen. Try {remedy}, a pillar or an alcove. {at_best(scene, errands_done)}"
+    }
+    :gave_up(errands_done) => "the search gave up, though there may be a way. Try a higher --effort. {at_best(scene, errands_done)}"
+  }
 }
 
 fn name_cues(line_numbers: [Int]) -> Text {
