@@ -5,10 +5,11 @@
 // where the other may. So a node holds every facing that each could have by then, and the turns of
 // the head are only chosen at the end.
 import ./agenda { Agenda }
-import ./itinerary { Itinerary, Spot, Step, to_part }
+import ./itinerary { Itinerary, Spot, Spots, Step, to_part }
 import ./meeting
 import ./plan { Plan, Square }
-import ./pose { Facing, Facings, Pose }
+import ./pose { Facing, FacingPairs, Facings, Pose }
+import ./reached { Reached, Visit }
 import ./scene { Scene }
 import ./show { Show }
 import ./sight
@@ -43,13 +44,9 @@ data Stance { spot: Spot, facings: Facings }
 
 data Node { stances: [Stance; 2], tick: Int, parent: Int?, countdowns: Countdowns }
 
-fn spots_of(stances: [Stance; 2]) -> [Spot; 2] { [stances[0].spot, stances[1].spot] }
-
-// The index of a node, and the pairs of facings for which no node on its spots has more time.
-data Rival { node: Int, pairs: u64 }
-
-// With one countdown running, each pair of facings has just one rival, so this is room for all.
-const max_rivals = 64
+fn spots_of(stances: [Stance; 2]) -> Spots {
+  Spots { first: stances[0].spot, second: stances[1].spot }
+}
 
 // A hasty search always goes on from the most promising node. So it begins an errand as soon as the
 // timetable allows, and if a `within` then runs out, it tries everything else before it tries
@@ -64,13 +61,8 @@ type Search {
   nodes: List<Node> = [],
   // Each item is an index in `nodes`.
   agenda: Agenda = Agenda.new(),
-  // For two spots, a bit for each pair of facings that some node already has.
-  reached: Map<(Spot, Spot), u64> = Map(),
-  // In place of that, for two spots on which a `within` is counting down, the best nodes there.
-  reached_in_time: Map<(Spot, Spot), List<Rival>> = Map(),
+  reached: Reached = Reached.new(),
 }
-  // A new node is compared with so many others at most, so it takes no longer as the search grows.
-  claim every _, rivals in @reached_in_time { rivals.size <= max_rivals }
 
 fn starting_stance(itinerary: Itinerary) -> Stance {
   Stance { spot: itinerary.start(), facings: itinerary.start_facings() }
@@ -107,55 +99,6 @@ fn Stance.next_stances(self, itinerary: Itinerary) -> List<Stance> {
   stances
 }
 
-fn facing_pairs(first: Facings, second: Facings) -> u64 {
-  var pairs: u64 = 0
-  for facing in Facing.all {
-    if first.has(facing) { pairs |= u64(second.bits) << (8 * Int(facing)) }
-  }
-
-  pairs
-}
-
-// Whether every `within` has at least as long to run as in `other`, which has the same spots.
-fn Node.has_as_much_time_as(self, other: Node) -> Bool {
-  (own, others) = (@countdowns, other.countdowns)
-  every i in 0..own.size { @tick - own[i].tick <= other.tick - others[i].tick }
-}
-
-// Says whether the node that's about to be added has a pair of facings that none has had on its
-// spots with as much time. If so, they count as reached from now on.
-fn Search.reach(edit self, node: Node, pairs: u64) -> Bool {
-  spots = (node.stances[0].spot, node.stances[1].spot)
-  if node.countdowns.is_empty() {
-    edit reached = @reached.get_or_insert(spots, 0)
-    is_new = (pairs & ~reached) != 0
-    reached |= pairs
-    return is_new
-  }
-
-  edit rivals = @reached_in_time.get_or_insert(spots, [])
-  var unreached = pairs
-  for rival in rivals {
-    if (rival.pairs & unreached) != 0 and @nodes[rival.node].has_as_much_time_as(node) {
-      unreached &= ~rival.pairs
-    }
-  }
-
-  if unreached == 0 { return false }
-  for edit rival in rivals {
-    if (rival.pairs & unreached) != 0 and node.has_as_much_time_as(@nodes[rival.node]) {
-      rival.pairs &= ~unreached
-    }
-  }
-
-  rivals.retain(rival => rival.pairs != 0)
-
-  // Forgetting a rival can only make the search repeat itself.
-  if rivals.size == max_rivals { _ = rivals.remove(0) }
-  rivals.push(Rival { node: @nodes.size, pairs: unreached })
-  true
-}
-
 // In a wary search, nodes share a lane if they have the same countdowns, and each has as much time
 // to spare, within a factor of two. It's a hash, and a collision only has two lanes share a turn.
 fn Search.lane_of(self, node: Node) -> Int {
@@ -172,7 +115,9 @@ fn Search.lane_of(self, node: Node) -> Int {
 // Queues what's safe in the node, unless all of that has been reached before.
 fn Search.offer(edit self, node: Node) {
   [first, second] = node.safe_stances(@scene.plan) else return
-  if not @reach(node, facing_pairs(first.facings, second.facings)) { return }
+  facings = FacingPairs.new(first.facings, second.facings)
+  visit = Visit { facings, tick: node.tick, countdowns: node.countdowns }
+  if not @reached.add(spots_of(node.stances), visit) { return }
 
   // Progress counts for more than time, since any way at all will do.
   ticks_left = @itineraries[0].ticks_left(first.spot) + @itineraries[1].ticks_left(second.spot)
@@ -242,22 +187,19 @@ fn Search.run(edit self, max_nodes: Int) -> Draft? {
       return Draft { routes: [@route_to(index, 0, facings[0]), @route_to(index, 1, facings[1])] }
     }
 
-    (first_from, second_from) = (node.stances[0].spot.square, node.stances[1].spot.square)
+    (from, tick) = (spots_of(node.stances), node.tick + 1)
     seconds = node.stances[1].next_stances(@itineraries[1])
     for first in node.stances[0].next_stances(@itineraries[0]) {
       for second in seconds {
-        if show.trade_places(first_from, first.spot.square, second_from, second.spot.square) {
+        to = spots_of([first, second])
+        if show.trade_places(
+          from.first.square, to.first.square, from.second.square, to.second.square,
+        ) {
           continue
         }
 
-        (stances, tick) = ([first, second], node.tick + 1)
-        countdowns = @timetable.advance(
-          node.countdowns,
-          spots_of(node.stances),
-          spots_of(stances),
-          tick,
-        ) else continue
-        @offer(Node { stances, tick, parent: index, countdowns })
+        countdowns = @timetable.advance(node.countdowns, from, to, tick) else continue
+        @offer(Node { stances: [first, second], tick, parent: index, countdowns })
       }
     }
   }

@@ -12,6 +12,13 @@ pub fn Spot.works_toward(self, next: Spot) -> Bool {
   next.ticks_worked > 0 or next.errands_done > @errands_done
 }
 
+// Where both neighbors have got to.
+pub data Spots { first: Spot, second: Spot }
+
+pub fn Spots.of(self, role: Role) -> Spot {
+  if role == :first { @first } else { @second }
+}
+
 // One tick of a neighbor's route.
 pub data Step { spot: Spot, facing: Facing }
 

@@ -80,3 +80,35 @@ pub fn Facings.after_turn(self) -> Facings {
   clockwise = @bits.rotate_left(1) | @bits.rotate_left(2)
   Facings { bits: @bits | clockwise | clockwise.rotate_right(3) }
 }
+
+// A set of pairs of facings, one for each neighbor. It's a grid of 8 by 8 bits, with a byte for
+// each facing of the first neighbor. That byte is the Facings of the second that are paired with
+// it.
+pub type FacingPairs { bits: u64 }
+
+// Each of `first` with each of `second`.
+pub fn FacingPairs.new(first: Facings, second: Facings) -> FacingPairs {
+  var bits: u64 = 0
+  for facing in Facing.all {
+    if first.has(facing) { bits |= u64(second.bits) << (8 * Int(facing)) }
+  }
+
+  FacingPairs { bits }
+}
+
+pub fn FacingPairs.empty() -> FacingPairs { FacingPairs { bits: 0 } }
+
+// Says whether any of the pairs is new.
+pub fn FacingPairs.add(edit self, pairs: FacingPairs) -> Bool {
+  is_new = not pairs.without(self).is_empty()
+  @bits |= pairs.bits
+  is_new
+}
+
+pub fn FacingPairs.is_empty(self) -> Bool { @bits == 0 }
+
+pub fn FacingPairs.overlaps(self, other: FacingPairs) -> Bool { (@bits & other.bits) != 0 }
+
+pub fn FacingPairs.without(self, other: FacingPairs) -> FacingPairs {
+  FacingPairs { bits: @bits & ~other.bits }
+}

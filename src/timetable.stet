@@ -4,7 +4,7 @@
 // Without it, a search would begin an errand as soon as it could, and only learn hundreds of ticks
 // later that the other neighbor can't arrive in time.
 import ./bounds { Bound, errand_number }
-import ./itinerary { Itinerary, Spot }
+import ./itinerary { Itinerary, Spot, Spots }
 import ./scene { Role, Scene }
 
 // The first tick of the errand with this number.
@@ -81,9 +81,9 @@ fn Timetable.current(self, role: Role, from: Spot, to: Spot, tick: Int) -> Start
 
 // While a neighbor works on a square, the other's next errand there has to wait. This is that
 // errand, at the soonest it can begin, which is a tick after stepping onto the square.
-fn Timetable.shut_out_by(self, role: Role, from: [Spot; 2], to: [Spot; 2], tick: Int) -> Start? {
-  (own, others_done) = (from[Int(role)], from[Int(role.other())].errands_done)
-  if not own.works_toward(to[Int(role)]) { return none }
+fn Timetable.shut_out_by(self, role: Role, from: Spots, to: Spots, tick: Int) -> Start? {
+  (own, others_done) = (from.of(role), from.of(role.other()).errands_done)
+  if not own.works_toward(to.of(role)) { return none }
 
   to_come = @scene.neighbor(role.other()).errands[others_done..]
   index = others_done + try to_come.find_where(errand => errand.square == own.square)
@@ -104,11 +104,14 @@ fn Timetable.is_too_soon(self, begun: Start, soonest: [Start?; 2]) -> Bool {
 pub fn Timetable.advance(
   self,
   before: Countdowns,
-  from: [Spot; 2],
-  to: [Spot; 2],
+  from: Spots,
+  to: Spots,
   tick: Int,
 ) -> Countdowns? {
-  current = [@current(:first, from[0], to[0], tick), @current(:second, from[1], to[1], tick)]
+  current = [
+    @current(:first, from.first, to.first, tick),
+    @current(:second, from.second, to.second, tick),
+  ]
   if before.any(begun => @is_too_soon(begun, current)) { return none }
 
   var begun_now = List<Start>()
@@ -136,10 +139,10 @@ pub fn Timetable.advance(
 pub fn Timetable.has_countdowns(self) -> Bool { @last_follower.any(last => last is not none) }
 
 // How many ticks the neighbors could still lose from these spots, before a countdown runs out.
-pub fn Timetable.ticks_to_spare(self, countdown: Start, spots: [Spot; 2], tick: Int) -> Int {
+pub fn Timetable.ticks_to_spare(self, countdown: Start, spots: Spots, tick: Int) -> Int {
   gaps = @gaps_to[countdown.errand] else panic("a countdown's errand has a part in a cue")
   spare = Role.all.filter_map(role => {
-    (spot, itinerary) = (spots[Int(role)], @itineraries[Int(role)])
+    (spot, itinerary) = (spots.of(role), @itineraries[Int(role)])
     next = spot.errands_done + if spot.ticks_worked > 0 { 1 } else { 0 }
     if next == @scene.neighbor(role).errands.size { return none }
 
