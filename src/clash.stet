@@ -1,7 +1,6 @@
 // Finds cues that couldn't be kept even if walking took no time and nobody could see.
 import ./bounds { Bound, Circle, keeps_all, start_of }
-import ./plan { Square }
-import ./scene { Role, Scene }
+import ./scene { Scene }
 import ./show { Show }
 
 // The lines of some cues that clash, in order. They wouldn't if any one of them were left out.
@@ -63,25 +62,4 @@ pub fn refuse_any(scene: Scene) {
 
   if not is_contradiction(circle, all) { panic("the cues that were found don't clash") }
   fail Clash { line_numbers: cue_lines(circle).keys().sorted() }
-}
-
-// The cue on this line is a `during` that would have both neighbors on one square.
-pub data SharedPlace { line_number: Int, square: Square }
-
-// It fails with the first such cue in the scene.
-pub fn refuse_shared_place(scene: Scene) {
-  // No cue is refused like this in a scene that can be played.
-  claim if fails {
-    every show: Show { not identical(show.scene, scene) }
-  }
-
-  for role in Role.all {
-    for errand in scene.neighbor(role).errands {
-      cue = errand.cue else continue
-      named = scene.neighbor(role.other()).errands[cue.named]
-      if cue.timing == :during and named.square == errand.square {
-        fail SharedPlace { line_number: cue.line_number, square: errand.square }
-      }
-    }
-  }
 }

@@ -9,6 +9,7 @@ import ./near_miss { Tally }
 import ./plan { Plan, Square }
 import ./restage { Brief }
 import ./scene { Role, Scene }
+import ./shared_place
 import ./show { Show }
 import ./strain
 
@@ -88,8 +89,8 @@ fn Director.shoot(self, first: Take, edit rng: random.Rng) -> Take {
 // The same scene, seed and budget always give the same show.
 pub fn direct(scene: Scene, seed: Int, budget: Budget) -> Show {
   clash.refuse_any(scene)
-  clash.refuse_shared_place(scene)
-  itineraries = [Itinerary.new(scene, :first), Itinerary.new(scene, :second)]
+  shared_place.refuse_any(scene)
+  itineraries = itinerary.for_both(scene)
   first_draft = draft.find(scene, itineraries, budget.draft_nodes)
 
   // The gags may stretch the show, but only so far that the errands still look like its point.

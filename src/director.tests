@@ -1,10 +1,11 @@
 import ./activity
-import ./clash { Clash, SharedPlace }
+import ./clash { Clash }
 import ./draft { NoDraft }
 import ./itinerary { Unreachable }
 import ./pose { Pose }
 import ./scene { Errand }
 import ./scene_file
+import ./shared_place { SharedPlace }
 import ./sight
 import ./sketch { Sketch }
 import ./stage { TinyScene, scene_of }

@@ -7,8 +7,7 @@ import ./sketch { Sketch }
 import ./stage { TinyScene, scene_of }
 
 fn drafted(scene: Scene, max_nodes: Int = 100_000) -> Show {
-  find(scene, [Itinerary.new(scene, :first), Itinerary.new(scene, :second)], max_nodes)
-    .to_show(scene)
+  find(scene, itinerary.for_both(scene), max_nodes).to_show(scene)
 }
 
 fn swapping_homes(rows: [Str]) -> Scene { scene_of(rows, ada: ["call at B"], bert: ["call at A"]) }
@@ -274,7 +273,7 @@ test "a wary search comes to the same verdict" (seed: Int, is_corridor: Bool) {
   set_time_limit(120s)
   (width, height) = if is_corridor { (1, 5) } else { (2, 2) }
   scene = Sketch.new(seed, width, height, max_errands: 3).with_cues(seed, chance: 0.5).scene
-  itineraries = ([Itinerary.new(scene, :first), Itinerary.new(scene, :second)]) catch _ { return }
+  itineraries = itinerary.for_both(scene) catch _ { return }
   timetable = Timetable.new(scene, itineraries) catch _ { return }
   var search = Search.new(scene, itineraries, timetable, :wary)
   show = search.run(100_000).map(draft => draft.to_show(scene))

@@ -106,6 +106,15 @@ pub fn Itinerary.new(scene: Scene, role: Role) -> Itinerary {
   itinerary
 }
 
+// An itinerary for each neighbor, by role.
+pub fn for_both(scene: Scene) -> [Itinerary; 2] {
+  claim if fails {
+    every show: Show { not identical(show.scene, scene) }
+  }
+
+  [Itinerary.new(scene, :first), Itinerary.new(scene, :second)]
+}
+
 pub fn Itinerary.start(self) -> Spot {
   Spot { square: @neighbor.start, errands_done: 0, ticks_worked: 0 }
 }

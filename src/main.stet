@@ -2,7 +2,7 @@
 import cli
 import io
 import system
-import ./clash { Clash, SharedPlace }
+import ./clash { Clash }
 import ./director { Budget }
 import ./draft { NoDraft }
 import ./fidget
@@ -12,6 +12,7 @@ import ./picture/film
 import ./report
 import ./scene { Role, Scene }
 import ./scene_file
+import ./shared_place { SharedPlace }
 import ./show { Show }
 
 // Choreographs two neighbors who finish their errands without ever seeing each other.
@@ -125,8 +126,7 @@ fn run(options: Options) {
   var show = choreograph(scene, options)
   if options.fidget { show = fidget.with_looks(show) }
   misses = near_miss.find_all(show)
-  var words = report.closest_calls(show, misses) + report.cues(show)
-  if options.script { words.add("\n{report.script(show)}") }
+  words = report.list(show, misses, has_script: options.script)
   deliver(options.out?.path(), film.svg(show, misses, has_cones: options.cones), words) catch e {
     fail Failure { exit_code: lost_output, message: "{e}" }
   }

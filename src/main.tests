@@ -846,7 +846,7 @@ test "capitals fit the title, the errand list and a label" with scenarios {
   })
 }
 
-fn shared_place(line_number: Int, mark: Char) -> Text {
+fn both_on(line_number: Int, mark: Char) -> Text {
   "the cue on line {line_number} can't be kept, since both would have to stand on {mark}"
 }
 
@@ -858,7 +858,7 @@ test "a during at the named errand's own place is refused, with its line" with s
   watching = lines.join("\n")
     .replace("feed the parrot at P", "watch the kettle at K during \"put the kettle on\"")
   with_tool(() => {
-    expect run_command("- -o film.svg", input: watching) == failure(1, shared_place(25, 'K'))
+    expect run_command("- -o film.svg", input: watching) == failure(1, both_on(25, 'K'))
   })
 }
 
@@ -882,7 +882,7 @@ test "of several such cues, the scene's first is named" with scenarios {
 
   with_tool(() => {
     expect run_command("- -o film.svg --effort 255", input: scene_text)
-      == failure(1, shared_place(7, 'N'))
+      == failure(1, both_on(7, 'N'))
   })
 }
 
@@ -905,8 +905,7 @@ test "such a cue comes before a place that can't be reached" with scenarios {
   scene_text =
     next_door(["dust at M for 6"], ["polish at M for 2 during \"dust\""]).replace("#A#", "#A.M#")
   with_tool(() => {
-    expect run_command("- -o film.svg --fidget", input: scene_text)
-      == failure(1, shared_place(8, 'M'))
+    expect run_command("- -o film.svg --fidget", input: scene_text) == failure(1, both_on(8, 'M'))
   })
 }
 
@@ -940,7 +939,7 @@ fn first_shared_place(scene_text: Str) -> Text? {
     (own, some(quoted)) = line.cut_text(" during \"") else continue
     place = (try own.cut_text(" at ").1)[0]
     if lines.any(other => other.starts_with("  {quoted.trim_suffix("\"")} at {Char(place)}")) {
-      return shared_place(index + 1, Char(place))
+      return both_on(index + 1, Char(place))
     }
   }
 

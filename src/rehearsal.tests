@@ -26,7 +26,7 @@ fn of_scene(scene_text: Str, takes: Size) -> Rehearsal? {
 }
 
 pub fn of_show(scene_text: Str, take show: Show) -> Rehearsal {
-  printed = "{report.closest_calls(show, near_miss.find_all(show))}{report.cues(show)}\n{report.script(show)}"
+  printed = report.list(show, near_miss.find_all(show), has_script: true)
   Rehearsal { scene_text, show, words: Printout.parse(printed) }
 }
 

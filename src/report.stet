@@ -93,12 +93,12 @@ pub fn cue_sentence(show: Show, moment: OnCue) -> Text {
 }
 
 // It follows the closest calls, and is empty if the scene has no cues.
-pub fn cues(show: Show) -> Text {
+fn cues(show: Show) -> Text {
   lines = on_cue.find_all(show).map(moment => "Tick {moment.tick}: {cue_sentence(show, moment)}\n")
   if lines.is_empty() { "" } else { "\nCues\n{lines.join("")}" }
 }
 
-pub fn closest_calls(show: Show, misses: [NearMiss]) -> Text {
+fn closest_calls(show: Show, misses: [NearMiss]) -> Text {
   proved require every miss in misses { near_miss.is_true_of(show, miss) }
 
   ending = if show.scene.meeting is none {
@@ -115,4 +115,13 @@ pub fn closest_calls(show: Show, misses: [NearMiss]) -> Text {
   }
 
   text
+}
+
+// All that the command prints about a show: the closest calls, any cues, and perhaps the script.
+pub fn list(show: Show, misses: [NearMiss], has_script: Bool) -> Text {
+  proved require every miss in misses { near_miss.is_true_of(show, miss) }
+
+  var words = closest_calls(show, misses) + cues(show)
+  if has_script { words.add("\n{script(show)}") }
+  words
 }

@@ -1,16 +1,12 @@
 import ./sketch { Sketch }
 import ./stage { TinyScene, scene_of }
 
-fn itineraries_of(scene: Scene) -> [Itinerary; 2] {
-  [Itinerary.new(scene, :first), Itinerary.new(scene, :second)]
-}
-
 test "waits so as to open one door just as another closes" {
   scene = scene_of(["M+....A", "#.....#", "B+....N"], ada: ["go home at M for 1"], bert: [
     "knock at N for 1",
   ])
 
-  itineraries = itineraries_of(scene)
+  itineraries = itinerary.for_both(scene)
   brief = Brief { role: :second, last_tick: 30, width: 500 }
   better = reroute(scene, itineraries[1], draft.find(scene, itineraries, 10_000), brief)
     else panic("there's a route")
@@ -31,7 +27,7 @@ test "so it is with cues, whichever of them has them" (seed: Int, role: Role) {
 }
 
 fn expect_new_route(scene: Scene, role: Role) {
-  itineraries = itineraries_of(scene) catch _ { return }
+  itineraries = itinerary.for_both(scene) catch _ { return }
   first = draft.find(scene, itineraries, 100_000) catch _ { return }
   brief = Brief { role, last_tick: first.routes[0].size + 5, width: 1_000 }
   better = reroute(scene, itineraries[Int(role)], first, brief) else panic("the old route would do")

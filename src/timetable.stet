@@ -25,7 +25,7 @@ pub type Timetable {
 }
 
 // The least time from the start of each errand to the start of the same neighbor's next.
-fn walks(scene: Scene, role: Role, itinerary: Itinerary) -> List<Bound> {
+fn walking_bounds(scene: Scene, role: Role, itinerary: Itinerary) -> List<Bound> {
   errands = scene.neighbor(role).errands
   var found = List<Bound>()
   for index in 1..errands.size {
@@ -49,7 +49,7 @@ fn walks(scene: Scene, role: Role, itinerary: Itinerary) -> List<Bound> {
 
 // It fails if the walks leave no way to keep the cues.
 pub fn Timetable.new(scene: Scene, itineraries: [Itinerary; 2]) -> Timetable {
-  all = Role.all.flat_map(role => walks(scene, role, itineraries[Int(role)]))
+  all = Role.all.flat_map(role => walking_bounds(scene, role, itineraries[Int(role)]))
     + bounds.of_scene(scene)
   count = bounds.errand_count(scene)
   var is_watched = List.filled(count, false)
