@@ -27,7 +27,7 @@ test "the longest errands and limits don't overflow" {
   expect clash_in(["ring at A for {most}"], [bert[0][..], bert[1][..]]) == [6, 7]
 }
 
-// The model tries every start for every errand, in the ticket's words. It uses no bounds.
+// The model tries every start for every errand, as README.md defines the cues. It uses no bounds.
 fn model_can_keep(scene: Scene, lines: [Int]) -> Bool {
   // Leaving out a tick on which neither works breaks no cue, so they needn't take longer than this.
   end = (scene.first.errands + scene.second.errands).sum(errand => Int(errand.ticks))

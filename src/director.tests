@@ -3,6 +3,7 @@ import ./clash { Clash }
 import ./draft { NoDraft }
 import ./itinerary { Unreachable }
 import ./pose { Pose }
+import ./rehearsal { wash_day }
 import ./scene { Errand }
 import ./scene_file
 import ./shared_place { SharedPlace }
@@ -11,7 +12,6 @@ import ./sketch { Sketch }
 import ./stage { TinyScene, scene_of }
 
 const small_budget = Budget { draft_nodes: 100_000, takes: 2, upsets_per_take: 1, width: 200 }
-const wash_day: Str = embed "../examples/wash-day.farce"
 
 // Plays the show again with one neighbor dawdling at the start, as the list tells a reader to.
 fn replay(show: Show, role: Role, late: Role, delay: Int) -> List<Pose> {

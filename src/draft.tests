@@ -255,13 +255,16 @@ test "a scene is called impossible exactly when trying everything finds no way" 
   expect_true_verdict(tiny.scene())
 }
 
-test "so is one with any errands, facings and meeting place" (seed: Int, is_corridor: Bool) {
+test "a scene with any errands, facings and meeting is called impossible exactly when it is" (
+  seed: Int,
+  is_corridor: Bool,
+) {
   set_time_limit(120s)
   (width, height) = if is_corridor { (1, 6) } else { (2, 3) }
   expect_true_verdict(Sketch.new(seed, width, height, max_errands: 2).scene)
 }
 
-test "and so is one with cues" (seed: Int, is_corridor: Bool) {
+test "a scene with cues is called impossible exactly when it is" (seed: Int, is_corridor: Bool) {
   set_time_limit(120s)
   (width, height) = if is_corridor { (1, 5) } else { (2, 2) }
   expect_true_verdict(
@@ -269,7 +272,10 @@ test "and so is one with cues" (seed: Int, is_corridor: Bool) {
   )
 }
 
-test "a wary search comes to the same verdict" (seed: Int, is_corridor: Bool) {
+test "a wary search finds a way exactly when trying everything does" (
+  seed: Int,
+  is_corridor: Bool,
+) {
   set_time_limit(120s)
   (width, height) = if is_corridor { (1, 5) } else { (2, 2) }
   scene = Sketch.new(seed, width, height, max_errands: 3).with_cues(seed, chance: 0.5).scene

@@ -102,7 +102,7 @@ test "dawdlers look about as the rule says, and every word about them is true" {
   expect census.made >= 500 and census.left_out >= 50 and census.changed_lists >= 10
 }
 
-test "so do those who wait for cues and meetings in random scenes" {
+test "those who wait for cues and meetings in random scenes look about as the rule says" {
   set_time_limit(120s)
   var census = Census {}
   for number in 0..300 {

@@ -181,7 +181,7 @@ test "a pillar isn't the only thing between them if a wall is too" with scenario
     """)
 }
 
-test "nor if the watcher is facing away as well" with scenarios {
+test "a pillar's card has no Only if the watcher is facing away as well" with scenarios {
   set_time_limit(120s)
   rows = ["#######", "#A...M#", "#..o..#", "#N...B#", "#######"]
   expect_list(two_errands("One Pillar", rows, post: 'M', shop: 'N'), """
@@ -210,7 +210,7 @@ test "a pillar or a corner that's all that hides them keeps its Only" with scena
     """)
 }
 
-test "so does a stub of wall, from either side" with scenarios {
+test "a stub of wall gets its Only from either side" with scenarios {
   set_time_limit(120s)
   rows = ["#######", "#A...M#", "#..#..#", "#N...B#", "#######"]
   expect_list(two_errands("The Stub", rows, post: 'B', shop: 'A'), """
@@ -264,7 +264,7 @@ test "a whisker is listed with the other cards" with scenarios {
     """)
 }
 
-test "so it is on a plan with no outer wall" with scenarios {
+test "a whisker is listed with the other cards on a plan with no outer wall" with scenarios {
   set_time_limit(120s)
   rows = [
     "A...o....M", "..........", "..o....o..", "..........", "....o.....", "..........",
@@ -688,7 +688,7 @@ test "someone who's all done doesn't look about" with scenarios {
   )
 }
 
-test "nor does someone on the last tick before they turn" with scenarios {
+test "nobody looks about on the last tick before they turn" with scenarios {
   scene_text = """
     title About Face
     plan
@@ -806,7 +806,7 @@ test "a label doesn't hide the neighbor who's just behind its owner in a close c
   })
 }
 
-test "nor does a label hide the ghost on wash day" with scenarios {
+test "a label doesn't hide the ghost on wash day" with scenarios {
   set_time_limit(120s)
   with_tool(() => {
     shown = run_command("- --script --seed 26", input: rehearsal.wash_day)
@@ -853,7 +853,7 @@ fn both_on(line_number: Int, mark: Char) -> Text {
 test "a during at the named errand's own place is refused, with its line" with scenarios {
   set_time_limit(120s)
 
-  // The ticket leaves out the comment, the title and the blank lines.
+  // Without its comment, its title and its blank lines, wash day has the parrot on line 25.
   lines = rehearsal.wash_day.lines()[2..].filter(line => not line.is_empty())
   watching = lines.join("\n")
     .replace("feed the parrot at P", "watch the kettle at K during \"put the kettle on\"")
@@ -871,7 +871,7 @@ const housework = """
 
   """
 
-test "of several such cues, the scene's first is named" with scenarios {
+test "of several cues that share a place, the scene's first is named" with scenarios {
   scene_text = housework + """
       dust at M for 6
       mop at N for 2 during "sweep"
@@ -886,7 +886,7 @@ test "of several such cues, the scene's first is named" with scenarios {
   })
 }
 
-test "a clash comes before such a cue" with scenarios {
+test "a clash is reported before a shared place" with scenarios {
   scene_text = housework + """
       dust at M for 2 during "polish"
       hide at A for 4 during "sweep"
@@ -901,7 +901,7 @@ test "a clash comes before such a cue" with scenarios {
   })
 }
 
-test "such a cue comes before a place that can't be reached" with scenarios {
+test "a shared place is reported before one that can't be reached" with scenarios {
   scene_text =
     next_door(["dust at M for 6"], ["polish at M for 2 during \"dust\""]).replace("#A#", "#A.M#")
   with_tool(() => {
@@ -946,7 +946,7 @@ fn first_shared_place(scene_text: Str) -> Text? {
   none
 }
 
-test "any scene with such a cue is refused for the first, unless its cues clash" with scenarios {
+test "any scene is refused for its first shared place, unless its cues clash" with scenarios {
   set_time_limit(120s)
   with_tool(() => {
     var refused = 0

@@ -29,7 +29,7 @@ test "a door that nobody has opened isn't said to be shut just in time" {
     == ["A shut door stands between them."]
 }
 
-test "nor is one that the other neighbor is holding open" {
+test "a door that the other neighbor is holding open isn't said to be shut just in time" {
   ada = part_of("2,2,north 1,2,north 2,2,north 2,1,north 2,0,north")
   bert = part_of("0,2,south ".repeat(4) + "1,2,south")
   show = Show.new(scene_of(["##.", "##.", "B+A"]), ada, bert)

@@ -22,7 +22,10 @@ test "a new route keeps every rule, and is always found given the width" (
   expect_new_route(tiny.scene(), role)
 }
 
-test "so it is with cues, whichever of them has them" (seed: Int, role: Role) {
+test "a new route keeps the cues of both neighbors, and is always found given the width" (
+  seed: Int,
+  role: Role,
+) {
   expect_new_route(Sketch.new(seed, 4, 3, max_errands: 3).with_cues(seed, chance: 0.4).scene, role)
 }
 

@@ -41,7 +41,7 @@ test "any scene is read as it was meant" (seed: Int) {
   expect parse(written.text) == written.scene
 }
 
-test "so is any scene with cues" (seed: Int) {
+test "any scene with cues is read as it was meant" (seed: Int) {
   written = Sketch.new(seed, 6, 4, max_errands: 5).with_cues(seed, chance: 0.5)
   expect parse(written.text) == written.scene
 }

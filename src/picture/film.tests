@@ -30,7 +30,7 @@ test "a random scene's picture shows what its script says" (seed: Int, has_cones
   expect_true_picture(rehearsal.of_sketch(seed), has_cones)
 }
 
-test "so does the picture of one with cues" (seed: Int) {
+test "the picture of a random scene with cues shows what its script says" (seed: Int) {
   set_time_limit(120s)
   expect_true_picture(rehearsal.of_sketch(seed, cue_chance: 0.6), has_cones: false)
 }
@@ -116,7 +116,7 @@ test "any run of one character stays in its own space, wherever it's written" {
   )
 }
 
-test "so do any words in ASCII" (seed: Int) {
+test "any words in ASCII stay in their own space, wherever they're written" (seed: Int) {
   set_time_limit(120s)
   var rng = random.new(seed)
   (lowest, highest) = [('!', '~'), ('A', 'Z'), ('a', 'z')][rng.below(3)]
@@ -134,7 +134,7 @@ test "a stroll among obstacles is drawn as its script says" {
   expect_true_picture(rehearsal.of_stroll(each(0..60)), has_cones: false)
 }
 
-test "so are dawdlers who look about" {
+test "dawdlers who look about are drawn as their script says" {
   set_time_limit(120s)
   var looks = 0
   for seed in 0..20 {

@@ -68,7 +68,7 @@ test "an errand in capitals stays in its label" {
   expect_words_fit("WASH MR. WOMBWELL'S WOOLLEN WARM MUFFLER")
 }
 
-test "so does any run of one character, among narrow ones or alone" {
+test "any run of one character stays in its label, among narrow ones or alone" {
   letter = Char(u8(each(33..127)))
   expect_words_fit("{letter}{each("", "r")}".repeat(each(1, 3, 10, 34, 80)))
 }
