@@ -1,6 +1,7 @@
 // These tests run the real main on a simulated machine.
 import server/scenarios { CommandResult, read_file, run_command, start_command }
 import ./picture/continuity
+import ./pose { Facing }
 import ./printout { Printout }
 import ./proofreader
 import ./rehearsal
@@ -30,6 +31,45 @@ pub fn with_tool(commands: fn()) {
   scenarios.run(main, autostart: false, files: [("errand", errand)], commands)
 }
 
+pub fn failure(exit_code: u8, message: Str) -> CommandResult {
+  CommandResult { exit_code, stderr: "farce: {message}\n" }
+}
+
+// The scene plays with these options, and this is all that's printed.
+pub fn expect_printed(scene_text: Str, words: Str, options: Str = "") {
+  with_tool(() => {
+    expect run_command("- -o film.svg {options}".trim(), input: scene_text)
+      == CommandResult { stdout: words }
+  })
+}
+
+// Ada is on A and Bert on B, with a wall between them. With no title, her first errand is on
+// line 6.
+pub fn next_door(
+  ada: [Str],
+  bert: [Str],
+  title: Str? = none,
+  facing: (Facing, Facing)? = none,
+) -> Text {
+  heading: Text = if title is some(words) { "title {words}\n" } else { "" }
+  (hers, his): (Text, Text) = if facing is some((one, other)) {
+    (" facing {one.name}", " facing {other.name}")
+  } else {
+    ("", "")
+  }
+
+  """
+    {heading}plan
+      #####
+      #A#B#
+      #####
+    neighbor Ada at A{hers}
+      {ada.join("\n  ")}
+    neighbor Bert at B{his}
+      {bert.join("\n  ")}
+    """
+}
+
 test "prints the script" with scenarios {
   script = """
     Forever Just Missing Each Other
@@ -49,22 +89,30 @@ test "prints the script" with scenarios {
 }
 
 test "without --out, the picture is printed and the list goes to standard error" with scenarios {
+  arguments = each("errand", "errand --script")
   with_tool(() => {
-    list = run_command("errand -o a.svg").stdout
+    list = run_command("{arguments} -o a.svg").stdout
     picture = read_file("a.svg") else panic("the picture was saved")
     expect picture.starts_with("<svg ") and picture.ends_with("</svg>\n")
-    expect run_command("errand") == CommandResult { stdout: picture, stderr: list }
+    expect run_command(arguments) == CommandResult { stdout: picture, stderr: list }
   })
+}
+
+// Plays the scene, expects the saved picture to show what the printed words say, and returns those.
+fn watch(scene_text: Str, options: Str = "") -> Printout {
+  words =
+    Printout.parse(run_command("- --script -o film.svg {options}".trim(), input: scene_text).stdout)
+  picture = read_file("film.svg") else panic("the picture was saved")
+  continuity.expect_same_show(scene_text, words, picture, has_cones: options.contains("--cones"))
+  words
 }
 
 test "the saved picture and the printed words tell the same true story" with scenarios {
   set_time_limit(120s)
   with_tool(() => {
-    words = Printout.parse(run_command("- --script --cones -o a.svg", input: visits).stdout)
-    picture = read_file("a.svg") else panic("the picture was saved")
+    words = watch(visits, "--cones")
     expect words.calls.size >= 2
     proofreader.expect_true_words(visits, words)
-    continuity.expect_same_show(visits, words, picture, has_cones: true)
   })
 }
 
@@ -103,10 +151,6 @@ test "the picture never replaces the scene" with scenarios {
 
 test "a picture that can't be saved exits with 3" with scenarios {
   with_tool(() => { expect run_command("errand -o nowhere/a.svg").exit_code == 3 })
-}
-
-pub fn failure(exit_code: u8, message: Str) -> CommandResult {
-  CommandResult { exit_code, stderr: "farce: {message}\n" }
 }
 
 test "a scene that can't be read exits with 2" with scenarios {
@@ -162,16 +206,10 @@ fn two_errands(title: Str, rows: [Str], post: Char, shop: Char) -> Text {
     """
 }
 
-fn expect_list(scene_text: Str, list: Str) {
-  with_tool(() => {
-    expect run_command("- -o film.svg", input: scene_text) == CommandResult { stdout: list }
-  })
-}
-
 test "a pillar isn't the only thing between them if a wall is too" with scenarios {
   set_time_limit(120s)
   rows = ["#######", "#A.ooM#", "#...###", "#N...B#", "#######"]
-  expect_list(two_errands("Behind the Pillars", rows, post: 'B', shop: 'A'), """
+  expect_printed(two_errands("Behind the Pillars", rows, post: 'B', shop: 'A'), """
     Behind the Pillars
     11 ticks unseen, with 1 close call. They never meet.
 
@@ -184,7 +222,7 @@ test "a pillar isn't the only thing between them if a wall is too" with scenario
 test "a pillar's card has no Only if the watcher is facing away as well" with scenarios {
   set_time_limit(120s)
   rows = ["#######", "#A...M#", "#..o..#", "#N...B#", "#######"]
-  expect_list(two_errands("One Pillar", rows, post: 'M', shop: 'N'), """
+  expect_printed(two_errands("One Pillar", rows, post: 'M', shop: 'N'), """
     One Pillar
     8 ticks unseen, with 1 close call. They never meet.
 
@@ -197,7 +235,7 @@ test "a pillar's card has no Only if the watcher is facing away as well" with sc
 test "a pillar or a corner that's all that hides them keeps its Only" with scenarios {
   set_time_limit(120s)
   rows = ["#########", "#A.....M#", "#..o#...#", "#N.....B#", "#########"]
-  expect_list(two_errands("Pillar and Wall", rows, post: 'M', shop: 'N'), """
+  expect_printed(two_errands("Pillar and Wall", rows, post: 'M', shop: 'N'), """
     Pillar and Wall
     15 ticks unseen, with 2 close calls. They never meet.
 
@@ -213,7 +251,7 @@ test "a pillar or a corner that's all that hides them keeps its Only" with scena
 test "a stub of wall gets its Only from either side" with scenarios {
   set_time_limit(120s)
   rows = ["#######", "#A...M#", "#..#..#", "#N...B#", "#######"]
-  expect_list(two_errands("The Stub", rows, post: 'B', shop: 'A'), """
+  expect_printed(two_errands("The Stub", rows, post: 'B', shop: 'A'), """
     The Stub
     17 ticks unseen, with 3 close calls. They never meet.
 
@@ -232,7 +270,7 @@ test "a stub of wall gets its Only from either side" with scenarios {
 test "a bump is missed by a whisker, and not by looking the other way" with scenarios {
   set_time_limit(120s)
   rows = ["########", "#A..##M#", "#......#", "#N....B#", "########"]
-  expect_list(two_errands("Two Walls", rows, post: 'B', shop: 'A'), """
+  expect_printed(two_errands("Two Walls", rows, post: 'B', shop: 'A'), """
     Two Walls
     14 ticks unseen, with 2 close calls. They never meet.
 
@@ -248,7 +286,7 @@ test "a bump is missed by a whisker, and not by looking the other way" with scen
 test "a whisker is listed with the other cards" with scenarios {
   set_time_limit(120s)
   rows = ["#########", "#A.....M#", "#..o.o..#", "#N.....B#", "#########"]
-  expect_list(two_errands("The Whisker", rows, post: 'B', shop: 'A'), """
+  expect_printed(two_errands("The Whisker", rows, post: 'B', shop: 'A'), """
     The Whisker
     19 ticks unseen, with 3 close calls. They never meet.
 
@@ -270,7 +308,7 @@ test "a whisker is listed with the other cards on a plan with no outer wall" wit
     "A...o....M", "..........", "..o....o..", "..........", "....o.....", "..........",
     "..o....o..", "..........", "..........", "N...o....B",
   ]
-  expect_list(two_errands("The Colonnade", rows, post: 'M', shop: 'N'), """
+  expect_printed(two_errands("The Colonnade", rows, post: 'M', shop: 'N'), """
     The Colonnade
     31 ticks unseen, with 4 close calls. They never meet.
 
@@ -287,20 +325,6 @@ test "a whisker is listed with the other cards on a plan with no outer wall" wit
         Had Ada been 1 tick late, Bert would have seen Ada, 17 steps away.
 
     """)
-}
-
-// Ada is on A and Bert on B, with a wall between them. Her first errand is on line 6.
-fn next_door(ada: [Str], bert: [Str]) -> Text {
-  """
-    plan
-      #####
-      #A#B#
-      #####
-    neighbor Ada at A
-      {ada.join("\n  ")}
-    neighbor Bert at B
-      {bert.join("\n  ")}
-    """
 }
 
 test "a cue has to name just one of the other neighbor's errands" with scenarios {
@@ -384,17 +408,12 @@ test "a scene with cues that can't be played unseen suggests loosening one" with
 }
 
 test "a wait for a cue is a shoelace, and the cues come before the script" with scenarios {
-  scene_text = """
-    title Knock Knock
-    plan
-      #####
-      #A#B#
-      #####
-    neighbor Ada at A facing south
-      knock at A for 2
-    neighbor Bert at B facing south
-      knock back at B for 3 after "knock"
-    """
+  scene_text = next_door(
+    ["knock at A for 2"],
+    ["knock back at B for 3 after \"knock\""],
+    title: "Knock Knock",
+    facing: (:south, :south),
+  )
 
   list = """
     Knock Knock
@@ -413,10 +432,7 @@ test "a wait for a cue is a shoelace, and the cues come before the script" with 
 
     """
 
-  with_tool(() => {
-    expect run_command("- -o film.svg --script", input: scene_text)
-      == CommandResult { stdout: list }
-  })
+  expect_printed(scene_text, list, "--script")
 }
 
 test "the neighbor whose errand is named may be the one who waits" with scenarios {
@@ -442,9 +458,7 @@ test "the neighbor whose errand is named may be the one who waits" with scenario
 
     """
 
-  with_tool(() => {
-    expect run_command("- -o film.svg", input: scene_text) == CommandResult { stdout: list }
-  })
+  expect_printed(scene_text, list)
 }
 
 test "cues run both ways, and on a tie the first neighbor's is listed first" with scenarios {
@@ -473,259 +487,213 @@ test "cues run both ways, and on a tie the first neighbor's is listed first" wit
 
     """
 
-  with_tool(() => {
-    expect run_command("- -o film.svg", input: scene_text) == CommandResult { stdout: list }
-  })
-}
-
-fn expect_script(scene_text: Str, options: Str, script: Str) {
-  with_tool(() => {
-    expect run_command("- -o film.svg --script {options}".trim(), input: scene_text)
-      == CommandResult { stdout: script }
-  })
+  expect_printed(scene_text, list)
 }
 
 test "with --fidget a waiting neighbor looks left and then right, and without it never"
     with scenarios {
-  scene_text = """
-    title The Bath
-    plan
-      #####
-      #A#B#
-      #####
-    neighbor Ada at A facing south
-      take a bath at A for 9
-    neighbor Bert at B facing south
-      run the tap at B for 2 after "take a bath"
-    """
-
-  expect_script(
-    scene_text,
-    "--fidget",
-    """
-      The Bath
-      12 ticks unseen, with 0 close calls. They never meet.
-
-      Cues
-      Tick 10: Bert begins "run the tap", 1 tick after Ada finishes "take a bath".
-
-      tick  Ada  facing  doing        Bert  facing  doing
-      0     2,2  south   start        4,2   south   start
-      1     2,2  south   take a bath  4,2   south   tie a shoelace
-      2     2,2  south   take a bath  4,2   south   tie a shoelace
-      3     2,2  south   take a bath  4,2   south   tie a shoelace
-      4     2,2  south   take a bath  4,2   east    look left
-      5     2,2  south   take a bath  4,2   south   tie a shoelace
-      6     2,2  south   take a bath  4,2   south   tie a shoelace
-      7     2,2  south   take a bath  4,2   south   tie a shoelace
-      8     2,2  south   take a bath  4,2   west    look right
-      9     2,2  south   take a bath  4,2   south   tie a shoelace
-      10    2,2  south   all done     4,2   south   run the tap
-      11    2,2  south   all done     4,2   south   run the tap
-
-      """,
+  scene_text = next_door(
+    ["take a bath at A for 9"],
+    ["run the tap at B for 2 after \"take a bath\""],
+    title: "The Bath",
+    facing: (:south, :south),
   )
 
-  expect_script(
-    scene_text,
-    "",
+  script = """
+    The Bath
+    12 ticks unseen, with 0 close calls. They never meet.
+
+    Cues
+    Tick 10: Bert begins "run the tap", 1 tick after Ada finishes "take a bath".
+
+    tick  Ada  facing  doing        Bert  facing  doing
+    0     2,2  south   start        4,2   south   start
+    1     2,2  south   take a bath  4,2   south   tie a shoelace
+    2     2,2  south   take a bath  4,2   south   tie a shoelace
+    3     2,2  south   take a bath  4,2   south   tie a shoelace
+    4     2,2  south   take a bath  4,2   east    look left
+    5     2,2  south   take a bath  4,2   south   tie a shoelace
+    6     2,2  south   take a bath  4,2   south   tie a shoelace
+    7     2,2  south   take a bath  4,2   south   tie a shoelace
+    8     2,2  south   take a bath  4,2   west    look right
+    9     2,2  south   take a bath  4,2   south   tie a shoelace
+    10    2,2  south   all done     4,2   south   run the tap
+    11    2,2  south   all done     4,2   south   run the tap
+
     """
-      The Bath
-      12 ticks unseen, with 0 close calls. They never meet.
 
-      Cues
-      Tick 10: Bert begins "run the tap", 1 tick after Ada finishes "take a bath".
+  expect_printed(scene_text, script, "--script --fidget")
 
-      tick  Ada  facing  doing        Bert  facing  doing
-      0     2,2  south   start        4,2   south   start
-      1     2,2  south   take a bath  4,2   south   tie a shoelace
-      2     2,2  south   take a bath  4,2   south   tie a shoelace
-      3     2,2  south   take a bath  4,2   south   tie a shoelace
-      4     2,2  south   take a bath  4,2   south   tie a shoelace
-      5     2,2  south   take a bath  4,2   south   tie a shoelace
-      6     2,2  south   take a bath  4,2   south   tie a shoelace
-      7     2,2  south   take a bath  4,2   south   tie a shoelace
-      8     2,2  south   take a bath  4,2   south   tie a shoelace
-      9     2,2  south   take a bath  4,2   south   tie a shoelace
-      10    2,2  south   all done     4,2   south   run the tap
-      11    2,2  south   all done     4,2   south   run the tap
+  plain_script = """
+    The Bath
+    12 ticks unseen, with 0 close calls. They never meet.
 
-      """,
-  )
+    Cues
+    Tick 10: Bert begins "run the tap", 1 tick after Ada finishes "take a bath".
+
+    tick  Ada  facing  doing        Bert  facing  doing
+    0     2,2  south   start        4,2   south   start
+    1     2,2  south   take a bath  4,2   south   tie a shoelace
+    2     2,2  south   take a bath  4,2   south   tie a shoelace
+    3     2,2  south   take a bath  4,2   south   tie a shoelace
+    4     2,2  south   take a bath  4,2   south   tie a shoelace
+    5     2,2  south   take a bath  4,2   south   tie a shoelace
+    6     2,2  south   take a bath  4,2   south   tie a shoelace
+    7     2,2  south   take a bath  4,2   south   tie a shoelace
+    8     2,2  south   take a bath  4,2   south   tie a shoelace
+    9     2,2  south   take a bath  4,2   south   tie a shoelace
+    10    2,2  south   all done     4,2   south   run the tap
+    11    2,2  south   all done     4,2   south   run the tap
+
+    """
+
+  expect_printed(scene_text, plain_script, "--script")
 }
 
 test "a wait of four ticks has no look, and one of five does" with scenarios {
-  scene_text = """
-    title Taking Turns
-    plan
-      #####
-      #A#B#
-      #####
-    neighbor Ada at A facing north
-      sing at A for 4
-      bow at A for 1 after "applaud"
-    neighbor Bert at B facing west
-      applaud at B for 5 after "sing"
-    """
-
-  expect_script(
-    scene_text,
-    "--fidget",
-    """
-      Taking Turns
-      11 ticks unseen, with 0 close calls. They never meet.
-
-      Cues
-      Tick 5: Bert begins "applaud", 1 tick after Ada finishes "sing".
-      Tick 10: Ada begins "bow", 1 tick after Bert finishes "applaud".
-
-      tick  Ada  facing  doing           Bert  facing  doing
-      0     2,2  north   start           4,2   west    start
-      1     2,2  north   sing            4,2   west    tie a shoelace
-      2     2,2  north   sing            4,2   west    tie a shoelace
-      3     2,2  north   sing            4,2   west    tie a shoelace
-      4     2,2  north   sing            4,2   west    tie a shoelace
-      5     2,2  north   tie a shoelace  4,2   west    applaud
-      6     2,2  north   tie a shoelace  4,2   west    applaud
-      7     2,2  north   tie a shoelace  4,2   west    applaud
-      8     2,2  west    look left       4,2   west    applaud
-      9     2,2  north   tie a shoelace  4,2   west    applaud
-      10    2,2  north   bow             4,2   west    all done
-
-      """,
+  scene_text = next_door(
+    ["sing at A for 4", "bow at A for 1 after \"applaud\""],
+    ["applaud at B for 5 after \"sing\""],
+    title: "Taking Turns",
+    facing: (:north, :west),
   )
+
+  script = """
+    Taking Turns
+    11 ticks unseen, with 0 close calls. They never meet.
+
+    Cues
+    Tick 5: Bert begins "applaud", 1 tick after Ada finishes "sing".
+    Tick 10: Ada begins "bow", 1 tick after Bert finishes "applaud".
+
+    tick  Ada  facing  doing           Bert  facing  doing
+    0     2,2  north   start           4,2   west    start
+    1     2,2  north   sing            4,2   west    tie a shoelace
+    2     2,2  north   sing            4,2   west    tie a shoelace
+    3     2,2  north   sing            4,2   west    tie a shoelace
+    4     2,2  north   sing            4,2   west    tie a shoelace
+    5     2,2  north   tie a shoelace  4,2   west    applaud
+    6     2,2  north   tie a shoelace  4,2   west    applaud
+    7     2,2  north   tie a shoelace  4,2   west    applaud
+    8     2,2  west    look left       4,2   west    applaud
+    9     2,2  north   tie a shoelace  4,2   west    applaud
+    10    2,2  north   bow             4,2   west    all done
+
+    """
+
+  expect_printed(scene_text, script, "--script --fidget")
 }
 
 test "each wait starts afresh, with a look to the left" with scenarios {
-  scene_text = """
-    title The Recital
-    plan
-      #####
-      #A#B#
-      #####
-    neighbor Ada at A facing south
-      play the tuba at A for 13
-      play an encore at A for 8
-    neighbor Bert at B facing northeast
-      groan at B for 1 after "play the tuba" within 1
-      go to bed at B for 1 after "play an encore"
-    """
-
-  expect_script(
-    scene_text,
-    "--fidget",
-    """
-      The Recital
-      23 ticks unseen, with 0 close calls. They never meet.
-
-      Cues
-      Tick 14: Bert begins "groan", 1 tick after Ada finishes "play the tuba".
-      Tick 22: Bert begins "go to bed", 1 tick after Ada finishes "play an encore".
-
-      tick  Ada  facing  doing           Bert  facing     doing
-      0     2,2  south   start           4,2   northeast  start
-      1     2,2  south   play the tuba   4,2   northeast  tie a shoelace
-      2     2,2  south   play the tuba   4,2   northeast  tie a shoelace
-      3     2,2  south   play the tuba   4,2   northeast  tie a shoelace
-      4     2,2  south   play the tuba   4,2   northwest  look left
-      5     2,2  south   play the tuba   4,2   northeast  tie a shoelace
-      6     2,2  south   play the tuba   4,2   northeast  tie a shoelace
-      7     2,2  south   play the tuba   4,2   northeast  tie a shoelace
-      8     2,2  south   play the tuba   4,2   southeast  look right
-      9     2,2  south   play the tuba   4,2   northeast  tie a shoelace
-      10    2,2  south   play the tuba   4,2   northeast  tie a shoelace
-      11    2,2  south   play the tuba   4,2   northeast  tie a shoelace
-      12    2,2  south   play the tuba   4,2   northwest  look left
-      13    2,2  south   play the tuba   4,2   northeast  tie a shoelace
-      14    2,2  south   play an encore  4,2   northeast  groan
-      15    2,2  south   play an encore  4,2   northeast  tie a shoelace
-      16    2,2  south   play an encore  4,2   northeast  tie a shoelace
-      17    2,2  south   play an encore  4,2   northeast  tie a shoelace
-      18    2,2  south   play an encore  4,2   northwest  look left
-      19    2,2  south   play an encore  4,2   northeast  tie a shoelace
-      20    2,2  south   play an encore  4,2   northeast  tie a shoelace
-      21    2,2  south   play an encore  4,2   northeast  tie a shoelace
-      22    2,2  south   all done        4,2   northeast  go to bed
-
-      """,
+  scene_text = next_door(
+    ["play the tuba at A for 13", "play an encore at A for 8"],
+    [
+      "groan at B for 1 after \"play the tuba\" within 1",
+      "go to bed at B for 1 after \"play an encore\"",
+    ],
+    title: "The Recital",
+    facing: (:south, :northeast),
   )
+
+  script = """
+    The Recital
+    23 ticks unseen, with 0 close calls. They never meet.
+
+    Cues
+    Tick 14: Bert begins "groan", 1 tick after Ada finishes "play the tuba".
+    Tick 22: Bert begins "go to bed", 1 tick after Ada finishes "play an encore".
+
+    tick  Ada  facing  doing           Bert  facing     doing
+    0     2,2  south   start           4,2   northeast  start
+    1     2,2  south   play the tuba   4,2   northeast  tie a shoelace
+    2     2,2  south   play the tuba   4,2   northeast  tie a shoelace
+    3     2,2  south   play the tuba   4,2   northeast  tie a shoelace
+    4     2,2  south   play the tuba   4,2   northwest  look left
+    5     2,2  south   play the tuba   4,2   northeast  tie a shoelace
+    6     2,2  south   play the tuba   4,2   northeast  tie a shoelace
+    7     2,2  south   play the tuba   4,2   northeast  tie a shoelace
+    8     2,2  south   play the tuba   4,2   southeast  look right
+    9     2,2  south   play the tuba   4,2   northeast  tie a shoelace
+    10    2,2  south   play the tuba   4,2   northeast  tie a shoelace
+    11    2,2  south   play the tuba   4,2   northeast  tie a shoelace
+    12    2,2  south   play the tuba   4,2   northwest  look left
+    13    2,2  south   play the tuba   4,2   northeast  tie a shoelace
+    14    2,2  south   play an encore  4,2   northeast  groan
+    15    2,2  south   play an encore  4,2   northeast  tie a shoelace
+    16    2,2  south   play an encore  4,2   northeast  tie a shoelace
+    17    2,2  south   play an encore  4,2   northeast  tie a shoelace
+    18    2,2  south   play an encore  4,2   northwest  look left
+    19    2,2  south   play an encore  4,2   northeast  tie a shoelace
+    20    2,2  south   play an encore  4,2   northeast  tie a shoelace
+    21    2,2  south   play an encore  4,2   northeast  tie a shoelace
+    22    2,2  south   all done        4,2   northeast  go to bed
+
+    """
+
+  expect_printed(scene_text, script, "--script --fidget")
 }
 
 test "someone who's all done doesn't look about" with scenarios {
-  scene_text = """
-    title Early to Bed
-    plan
-      #####
-      #A#B#
-      #####
-    neighbor Ada at A facing south
-      knit at A for 10
-    neighbor Bert at B facing south
-      yawn at B for 1
-    """
-
-  expect_script(
-    scene_text,
-    "--fidget",
-    """
-      Early to Bed
-      11 ticks unseen, with 0 close calls. They never meet.
-
-      tick  Ada  facing  doing  Bert  facing  doing
-      0     2,2  south   start  4,2   south   start
-      1     2,2  south   knit   4,2   south   yawn
-      2     2,2  south   knit   4,2   south   all done
-      3     2,2  south   knit   4,2   south   all done
-      4     2,2  south   knit   4,2   south   all done
-      5     2,2  south   knit   4,2   south   all done
-      6     2,2  south   knit   4,2   south   all done
-      7     2,2  south   knit   4,2   south   all done
-      8     2,2  south   knit   4,2   south   all done
-      9     2,2  south   knit   4,2   south   all done
-      10    2,2  south   knit   4,2   south   all done
-
-      """,
+  scene_text = next_door(
+    ["knit at A for 10"],
+    ["yawn at B for 1"],
+    title: "Early to Bed",
+    facing: (:south, :south),
   )
+
+  script = """
+    Early to Bed
+    11 ticks unseen, with 0 close calls. They never meet.
+
+    tick  Ada  facing  doing  Bert  facing  doing
+    0     2,2  south   start  4,2   south   start
+    1     2,2  south   knit   4,2   south   yawn
+    2     2,2  south   knit   4,2   south   all done
+    3     2,2  south   knit   4,2   south   all done
+    4     2,2  south   knit   4,2   south   all done
+    5     2,2  south   knit   4,2   south   all done
+    6     2,2  south   knit   4,2   south   all done
+    7     2,2  south   knit   4,2   south   all done
+    8     2,2  south   knit   4,2   south   all done
+    9     2,2  south   knit   4,2   south   all done
+    10    2,2  south   knit   4,2   south   all done
+
+    """
+
+  expect_printed(scene_text, script, "--script --fidget")
 }
 
 test "nobody looks about on the last tick before they turn" with scenarios {
-  scene_text = """
-    title About Face
-    plan
-      #####
-      #A#B#
-      #####
-    neighbor Ada at A facing south
-      take a bath at A for 9
-    neighbor Bert at B facing north
-      run the tap at B for 1 facing south after "take a bath"
-    """
-
-  expect_script(
-    scene_text,
-    "--fidget",
-    """
-      About Face
-      11 ticks unseen, with 0 close calls. They never meet.
-
-      Cues
-      Tick 10: Bert begins "run the tap", 1 tick after Ada finishes "take a bath".
-
-      tick  Ada  facing  doing        Bert  facing  doing
-      0     2,2  south   start        4,2   north   start
-      1     2,2  south   take a bath  4,2   north   tie a shoelace
-      2     2,2  south   take a bath  4,2   north   tie a shoelace
-      3     2,2  south   take a bath  4,2   north   tie a shoelace
-      4     2,2  south   take a bath  4,2   west    look left
-      5     2,2  south   take a bath  4,2   north   tie a shoelace
-      6     2,2  south   take a bath  4,2   north   tie a shoelace
-      7     2,2  south   take a bath  4,2   north   tie a shoelace
-      8     2,2  south   take a bath  4,2   north   tie a shoelace
-      9     2,2  south   take a bath  4,2   east    tie a shoelace
-      10    2,2  south   all done     4,2   south   run the tap
-
-      """,
+  scene_text = next_door(
+    ["take a bath at A for 9"],
+    ["run the tap at B for 1 facing south after \"take a bath\""],
+    title: "About Face",
+    facing: (:south, :north),
   )
+
+  script = """
+    About Face
+    11 ticks unseen, with 0 close calls. They never meet.
+
+    Cues
+    Tick 10: Bert begins "run the tap", 1 tick after Ada finishes "take a bath".
+
+    tick  Ada  facing  doing        Bert  facing  doing
+    0     2,2  south   start        4,2   north   start
+    1     2,2  south   take a bath  4,2   north   tie a shoelace
+    2     2,2  south   take a bath  4,2   north   tie a shoelace
+    3     2,2  south   take a bath  4,2   north   tie a shoelace
+    4     2,2  south   take a bath  4,2   west    look left
+    5     2,2  south   take a bath  4,2   north   tie a shoelace
+    6     2,2  south   take a bath  4,2   north   tie a shoelace
+    7     2,2  south   take a bath  4,2   north   tie a shoelace
+    8     2,2  south   take a bath  4,2   north   tie a shoelace
+    9     2,2  south   take a bath  4,2   east    tie a shoelace
+    10    2,2  south   all done     4,2   south   run the tap
+
+    """
+
+  expect_printed(scene_text, script, "--script --fidget")
 }
 
 test "--fidget goes with the other options, and the picture and the words have its looks"
@@ -734,14 +702,12 @@ test "--fidget goes with the other options, and the picture and the words have i
   scene_text = visits
     .replace("at B for 2", "at B for 2 after \"nap\"")
     .replace("  post", "  nap at B for 20\n  post")
-  options = "- --script --cones --seed 3 --effort 2 -o a.svg"
+  options = "--cones --seed 3 --effort 2"
   with_tool(() => {
-    plain = Printout.parse(run_command(options, input: scene_text).stdout)
-    words = Printout.parse(run_command("{options} --fidget", input: scene_text).stdout)
-    picture = read_file("a.svg") else panic("the picture was saved")
+    plain = Printout.parse(run_command("- --script -o a.svg {options}", input: scene_text).stdout)
+    words = watch(scene_text, "{options} --fidget")
     expect words.tracks[0].doings.has("look right")
     proofreader.expect_true_words(scene_text, words, without_looks: plain)
-    continuity.expect_same_show(scene_text, words, picture, has_cones: true)
   })
 }
 
@@ -799,51 +765,31 @@ test "a label doesn't hide the neighbor who's just behind its owner in a close c
 
     """
 
-  with_tool(() => {
-    expect run_command("- -o film.svg", input: scene_text) == CommandResult { stdout: list }
-    shown = run_command("- --script", input: scene_text)
-    continuity.expect_same_show(scene_text, Printout.parse(shown.stderr), shown.stdout, false)
-  })
+  expect_printed(scene_text, list)
+  with_tool(() => { _ = watch(scene_text) })
 }
 
 test "a label doesn't hide the ghost on wash day" with scenarios {
   set_time_limit(120s)
   with_tool(() => {
-    shown = run_command("- --script --seed 26", input: rehearsal.wash_day)
-    expect shown.stderr.contains(". Tick 119: ")
-    continuity.expect_same_show(
-      rehearsal.wash_day,
-      Printout.parse(shown.stderr),
-      shown.stdout,
-      false,
-    )
+    expect watch(rehearsal.wash_day, "--seed 26").calls.any(call => call.tick == 119)
   })
 }
 
-const capitals = """
-  title THE MAN WHO WOULD NOT SAY GOOD MORNING TO MRS. MUMM
-  plan
-    #####
-    #A#B#
-    #####
-  neighbor Ada at A
-    ПОКОРМИТЬ ШУМНУЮ МЫШЬ at A for 6
-  neighbor Bert at B
-    MOW THE COMMON MEADOW at B
-    WAVE AT THE MAN FROM THE WATER COMPANY at B
-  """
-
 test "capitals fit the title, the errand list and a label" with scenarios {
-  expect_list(capitals, """
+  capitals = next_door(
+    ["ПОКОРМИТЬ ШУМНУЮ МЫШЬ at A for 6"],
+    ["MOW THE COMMON MEADOW at B", "WAVE AT THE MAN FROM THE WATER COMPANY at B"],
+    title: "THE MAN WHO WOULD NOT SAY GOOD MORNING TO MRS. MUMM",
+  )
+
+  expect_printed(capitals, """
     THE MAN WHO WOULD NOT SAY GOOD MORNING TO MRS. MUMM
     7 ticks unseen, with 0 close calls. They never meet.
 
     """)
 
-  with_tool(() => {
-    shown = run_command("- --script", input: capitals)
-    continuity.expect_same_show(capitals, Printout.parse(shown.stderr), shown.stdout, false)
-  })
+  with_tool(() => { _ = watch(capitals) })
 }
 
 fn both_on(line_number: Int, mark: Char) -> Text {
@@ -922,7 +868,7 @@ test "a during on the very next square is played" with scenarios {
       polish at B for 4 facing east during "dust"
     """
 
-  expect_list(scene_text, """
+  expect_printed(scene_text, """
     Back to Back
     5 ticks unseen, with 0 close calls. They never meet.
 
