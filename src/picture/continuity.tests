@@ -7,90 +7,29 @@ import /src/proofreader
 import /src/scene { Role, Scene }
 import /src/scene_file
 import /src/sight_model
+import ./continuity/geometry { Line, Point, Rectangle, rounded }
+import ./continuity/screen { Screen, bricks, only, point_of, rounding, side, squares_with }
 import ./ink
-import ./viewer { Film, Placement, Shape }
+import ./viewer { Film, Shape }
 
-const bricks = "url(#bricks)"
 const plinth = "#a8946f"
 const door_wood = "#b5702f"
 const nose = "#eba583"
 const ghost_white = "#fff"
 const label_paper = "#fffdf6"
-const card_backing = "#15100c"
 const badge_radius = 11.0
-const side = 40.0
-const nose_reach = 24.5
 const freeze_seconds = 1.7
+
+// From the middle of a figure to the tip of its nose, as it bends over a shoelace.
+const nose_reach = 24.5
+
+// From the middle of a body to a shoulder. A ghost's is the same, and no other ellipse is so wide.
+const shoulder_reach = 17.0
 
 // A part of the film that's only just longer than the rounding of its times.
 const instant = 1e-6
 
-// How far off the drawing's rounding may put a line, in squares.
-const rounding = 0.001
-
-// What's showing at one moment. `stage` is the top left corner of the plan.
-data Screen { film: read Film, shapes: List<Shape>, stage: Placement }
-
-fn Screen.new(film: Film, time: F64) -> Screen {
-  shapes = film.shapes_at(time)
-  stage = only(shapes.filter(shape => shape.fill == bricks)).placement
-  Screen { film, shapes, stage }
-}
-
-fn only(shapes: [Shape]) -> Shape {
-  expect shapes.size == 1
-  shapes[0]
-}
-
-fn Screen.filled(self, name: Str, fill: Str) -> List<Shape> {
-  @shapes.filter(shape => shape.name == name and shape.fill == fill)
-}
-
-fn rounded(number: F64) -> Int { number.round().to_int() else panic("it's on the screen") }
-
-// A place on the stage, in squares from the middle of the first.
-fn Screen.locate(self, at: Placement) -> (F64, F64) {
-  ((at.x - @stage.x) / @stage.scale / side - 0.5, (at.y - @stage.y) / @stage.scale / side - 0.5)
-}
-
-// It has to be near the square's middle.
-fn Screen.square_at(self, at: Placement) -> Square {
-  (x, y) = @locate(at)
-  expect (x - x.round()).abs() < 0.2 and (y - y.round()).abs() < 0.2
-  Square { x: rounded(x), y: rounded(y) }
-}
-
-// Things are drawn facing east.
-fn Screen.pose_of(self, shape: Shape) -> Pose {
-  degrees = rounded(shape.placement.angle)
-  expect degrees % 45 == 0
-  Pose { square: @square_at(shape.placement), facing: Facing.all[(degrees / 45 + 2).floor_mod(8)] }
-}
-
-// The middle of a rectangle, or the anchor of a text.
-fn Screen.middle_of(self, shape: Shape) -> Placement {
-  shape.placement.moved(
-    @film.number(shape, "x") + @film.number(shape, "width") / 2.0,
-    @film.number(shape, "y") + @film.number(shape, "height") / 2.0,
-  )
-}
-
-fn squares_with(rows: [Text], symbol: u8) -> List<Square> {
-  var squares = List<Square>()
-  for y, row in rows {
-    for x in 0..row.size {
-      if row[x] == symbol { squares.push(Square { x, y }) }
-    }
-  }
-
-  squares
-}
-
 fn Screen.marker(self) -> Shape { only(@filled("path", ink.cream)) }
-
-fn Screen.texts(self) -> List<Str> {
-  @shapes.filter(shape => shape.name == "text").map(shape => shape.text)
-}
 
 pub fn expect_same_show(scene_text: Str, words: Printout, svg: Str, has_cones: Bool) {
   (scene, rows) = (scene_file.parse(scene_text), proofreader.rows_of(scene_text))
@@ -224,8 +163,6 @@ fn Screen.expect_building(self, rows: [Text]) {
   }
 }
 
-fn Screen.body(self, role: Role) -> Placement { only(@filled("ellipse", ink.coat(role))).placement }
-
 fn Screen.expect_figures(self, words: Printout, tick: Int) {
   // No floor or wall is painted over a figure or a ghost.
   backdrop =
@@ -235,14 +172,14 @@ fn Screen.expect_figures(self, words: Printout, tick: Int) {
   noses = @filled("ellipse", nose)
   expect noses.size == 2 and noses.all(shape => @film.number(shape, "cx") > 0.0)
   for role in Role.all {
-    expect @square_at(@body(role)) == words.pose(role, tick).square
+    expect @square_at(@body(role).placement) == words.pose(role, tick).square
     expect noses.any(shape => @pose_of(shape) == words.pose(role, tick))
   }
 }
 
 // The head is bent forward only over a shoelace, and a look turns the head without the body.
 fn Screen.expect_posture(self, words: Printout, role: Role, tick: Int) {
-  (body, head) = (only(@filled("ellipse", ink.coat(role))), @filled("ellipse", nose)[Int(role)])
+  (body, head) = (@body(role), @filled("ellipse", nose)[Int(role)])
   bend = (head.placement.x - body.placement.x).hypot(head.placement.y - body.placement.y)
   expect (bend > rounding) == (words.doing(role, tick) == "tie a shoelace")
   if words.is_look(role, tick) { expect @pose_of(body) == words.pose(role, tick - 1) }
@@ -253,7 +190,7 @@ fn Screen.expect_doors(self, rows: [Text], words: Printout, tick: Int) {
   (doors, leaves) = (squares_with(rows, '+'), @filled("rect", door_wood))
   expect leaves.size == doors.size
   for index, door in doors {
-    (x, y) = @locate(@middle_of(leaves[index]))
+    Point { x, y } = @locate(@middle_of(leaves[index]))
     offset = rounded(4.0 * ((x - F64(door.x)).abs() + (y - F64(door.y)).abs()))
     expect offset == if Role.all.any(role => words.pose(role, tick).square == door) { 4 } else { 0 }
   }
@@ -265,7 +202,7 @@ fn Screen.expect_mid_step(self, rows: [Text], words: Printout, tick: Int) {
   expect not @texts().has("Right on cue.")
   for role in Role.all {
     (from, to) = (words.pose(role, tick - 1).square, words.pose(role, tick).square)
-    (x, y) = @locate(@body(role))
+    Point { x, y } = @locate(@body(role).placement)
     expect (rounded(100.0 * x), rounded(100.0 * y)) == (50 * (from.x + to.x), 50 * (from.y + to.y))
   }
 }
@@ -298,50 +235,37 @@ fn Screen.expect_ghost(self, rows: [Text], words: Printout, during: Call?) {
   // It ends on the body, which fills the middle half of its square.
   (eye, target) =
     (words.pose_if_late(watcher, call).square, words.pose_if_late(watcher.other(), call).square)
-  middle = (F64(target.x), F64(target.y))
-  expect gap_between(from, (F64(eye.x), F64(eye.y))) < rounding
-  expect gap_between(to, middle) < 0.25 + rounding
-  expect is_unobstructed(rows, [eye, target], from, to)
-  if is_unobstructed(rows, [eye, target], from, middle) {
-    expect gap_between(to, middle) < rounding
+  middle = middle_of(target)
+  expect from.gap_to(middle_of(eye)) < rounding
+  expect to.gap_to(middle) < 0.25 + rounding
+  expect is_unobstructed(rows, [eye, target], Line { from, to })
+  if is_unobstructed(rows, [eye, target], Line { from, to: middle }) {
+    expect to.gap_to(middle) < rounding
   }
 }
 
-fn gap_between(one: (F64, F64), other: (F64, F64)) -> F64 {
-  max((one.0 - other.0).abs(), (one.1 - other.1).abs())
-}
-
-// Whether the line from `from` to `to` comes within `reach` of (x, y), both across and down.
-fn comes_within(from: (F64, F64), to: (F64, F64), x: F64, y: F64, reach: F64) -> Bool {
-  (run, rise) = (to.0 - from.0, to.1 - from.1)
-  min(from.0, to.0) - reach < x < max(from.0, to.0) + reach
-    and min(from.1, to.1) - reach < y < max(from.1, to.1) + reach
-    and ((x - from.0) * rise - (y - from.1) * run).abs() < reach * (run.abs() + rise.abs())
-}
+fn middle_of(square: Square) -> Point { Point { x: F64(square.x), y: F64(square.y) } }
 
 // The line enters nothing solid, and doesn't squeeze between two that touch at a corner. A door is
 // open if it's `occupied`.
-fn is_unobstructed(rows: [Text], occupied: [Square], from: (F64, F64), to: (F64, F64)) -> Bool {
+fn is_unobstructed(rows: [Text], occupied: [Square], line: Line) -> Bool {
   solids = "#o+ ".bytes
     .flat_map(symbol => squares_with(rows, symbol))
     .filter(square => not occupied.has(square))
   solids.all(solid => {
-    (x, y) = (F64(solid.x), F64(solid.y))
-    not comes_within(from, to, x, y, 0.5 - rounding) and [-1, 1].all(dx => {
-      not (solids.has(solid.moved(dx, 1))
-        and comes_within(from, to, x + F64(dx) / 2.0, y + 0.5, rounding))
+    middle = middle_of(solid)
+    not line.comes_within(0.5 - rounding, middle) and [-1, 1].all(dx => {
+      corner = Point { x: middle.x + F64(dx) / 2.0, y: middle.y + 0.5 }
+      not (solids.has(solid.moved(dx, 1)) and line.comes_within(rounding, corner))
     })
   })
 }
 
-// The card that can be read is the one on the last backing.
 fn Screen.expect_card(self, scene: Scene, during: Call?, on_cue: CueLine?, is_over: Bool) {
-  backing =
-    @shapes.find_last_where(shape => shape.fill == card_backing) else panic("there's a card")
-  texts = @shapes[backing + 1..].filter(shape => shape.placement == @shapes[backing].placement)
-  for text in texts { @expect_inside(text, @shapes[backing]) }
+  card = @top_card()
+  for line in card.lines { @expect_inside(line, card.backing) }
 
-  lines = texts.map(shape => shape.text)
+  lines = card.lines.map(shape => shape.text)
   expect lines.size == 2 and lines.has("The End") == is_over
   expect @texts().has("Right on cue.") == (on_cue is not none)
   if is_over {
@@ -366,11 +290,11 @@ fn Screen.expect_inside(self, text: Shape, box: Shape) {
 // No words around the stage reach past the card's sides, or a call's into the other column. The
 // black ones are on the stage or on a badge.
 fn Screen.expect_lettering_in_its_columns(self) {
-  card = @filled("rect", card_backing)[0]
+  card = @card_frame()
   texts = @shapes.filter(shape => shape.name == "text" and shape.fill != ink.black)
   for text in texts { @expect_inside(text, card) }
 
-  (middle, foot) = (@middle_of(card).x, @corners_of(card).1.y)
+  (middle, foot) = (@middle_of(card).x, @box_of(card).bottom)
   for text in texts.filter(shape => shape.placement.y > foot) {
     (start, end) = @film.ends_of(text)
     expect (start < middle) == (end < middle)
@@ -437,7 +361,7 @@ fn Screen.expect_label(self, words: Printout, role: Role, tick: Int) {
   @expect_inside(text, bubble)
 
   // It's just over or under its owner.
-  (x, y) = @locate(@middle_of(bubble))
+  Point { x, y } = @locate(@middle_of(bubble))
   owner = words.pose(role, tick).square
   expect (x - F64(owner.x)).abs() * side < @film.number(bubble, "width") / 2.0
   expect (rounded(y) - owner.y).abs() == 1
@@ -452,82 +376,52 @@ fn Screen.expect_label_in_freeze(self, before: Screen, words: Printout, role: Ro
   before.expect_label(words, role, tick)
   usual = before.bubbles(role).first() else return @expect_label(words, role, tick)
 
-  others = @bubbles(role.other()).map(bubble => @corners_of(bubble))
+  others = @bubbles(role.other()).map(bubble => @box_of(bubble))
   if @bubbles(role).first() is some(bubble) {
     @expect_label(words, role, tick)
     if bubble.element == usual.element { return }
-    expect not others.any(other => overlap(other, @corners_of(bubble)))
+    expect not others.any(other => other.overlaps(@box_of(bubble)))
   } else {
-    (start, end) = @corners_of(usual)
-    across = 2.0 * (@body(role).y - @middle_of(usual).y) / start.scale
-    opposite = (start.moved(0.0, across), end.moved(0.0, across))
-    expect @is_near_someone(opposite) or others.any(other => overlap(other, opposite))
+    opposite = @box_of(usual).moved_down(2.0 * (@body(role).placement.y - @middle_of(usual).y))
+    expect @is_near_someone(opposite) or others.any(other => other.overlaps(opposite))
   }
 
-  expect @is_near_someone(@corners_of(usual))
+  expect @is_near_someone(@box_of(usual))
 }
 
 // Whether a neighbor or the ghost could reach into this box, by bending over a shoelace.
-fn Screen.is_near_someone(self, box: (Placement, Placement)) -> Bool {
+fn Screen.is_near_someone(self, box: Rectangle) -> Bool {
+  reach = nose_reach * @stage.scale
   @shapes
-    .filter(shape => shape.name == "ellipse" and @film.number(shape, "ry") == 17.0)
-    .any(body => {
-      middle = Placement { ..body.placement, angle: 0.0 }
-      overlap(box, (middle.moved(-nose_reach, -nose_reach), middle.moved(nose_reach, nose_reach)))
-    })
+    .filter(shape => shape.name == "ellipse" and @film.number(shape, "ry") == shoulder_reach)
+    .any(body => box.overlaps(Rectangle.around(point_of(body.placement), reach, reach)))
 }
 
 // The tail starts in the bubble, and its tip is in the owner's square.
 fn Screen.expect_tail(self, bubble: Shape, owner: Square) {
   tail = only(@shapes.filter(shape => shape.element == bubble.element - 1))
   [x, y, run, rise, ..] = viewer.numbers_in(tail.path) else panic("a tail is a triangle")
-  (base, (start, end)) = (tail.placement.moved(x, y), @corners_of(bubble))
-  expect start.x < base.x < end.x and start.y < base.y < end.y
+  expect @box_of(bubble).has(point_of(tail.placement.moved(x, y)))
 
-  (tip_x, tip_y) = @locate(tail.placement.moved(x + run, y + rise))
-  expect (rounded(100.0 * tip_x), rounded(tip_y)) == (100 * owner.x, owner.y)
-}
-
-// The top left and bottom right corners of a rectangle, outside its stroke.
-fn Screen.corners_of(self, shape: Shape) -> (Placement, Placement) {
-  edge = @film.number(shape, "stroke-width")
-  start = shape.placement.moved(
-    @film.number(shape, "x") - edge / 2.0,
-    @film.number(shape, "y") - edge / 2.0,
-  )
-  (start, start.moved(@film.number(shape, "width") + edge, @film.number(shape, "height") + edge))
-}
-
-// The top left and bottom right corners of the box around an ellipse or a circle.
-fn Screen.corners_around(self, shape: Shape) -> (Placement, Placement) {
-  middle = shape.placement.moved(@film.number(shape, "cx"), @film.number(shape, "cy"))
-  radius = @film.number(shape, "r")
-  (long, short) = (@film.number(shape, "rx") + radius, @film.number(shape, "ry") + radius)
-  (cos, sin) = (middle.angle.to_radians().cos(), middle.angle.to_radians().sin())
-  (across, down) = ((long * cos).hypot(short * sin), (long * sin).hypot(short * cos))
-  upright = Placement { ..middle, angle: 0.0 }
-  (upright.moved(-across, -down), upright.moved(across, down))
-}
-
-fn overlap(one: (Placement, Placement), other: (Placement, Placement)) -> Bool {
-  one.0.x < other.1.x and other.0.x < one.1.x and one.0.y < other.1.y and other.0.y < one.1.y
+  tip = @locate(tail.placement.moved(x + run, y + rise))
+  expect (rounded(100.0 * tip.x), rounded(tip.y)) == (100 * owner.x, owner.y)
 }
 
 // The box around each part of the neighbors and the ghost. Only they have ellipses, and each of
 // their circles moves with one.
-fn Screen.body_parts(self) -> List<(Placement, Placement)> {
+fn Screen.body_parts(self) -> List<Rectangle> {
   ellipses = @shapes.filter(shape => shape.name == "ellipse")
   circles = @shapes.filter(shape => {
     shape.name == "circle" and ellipses.any(ellipse => ellipse.placement == shape.placement)
   })
 
-  (ellipses + circles).map(part => @corners_around(part))
+  (ellipses + circles).map(part => @box_around(part))
 }
 
 fn Screen.expect_nobody_covered(self) {
   parts = @body_parts()
   for bubble in @filled("rect", label_paper) {
-    expect not parts.any(part => overlap(part, @corners_of(bubble)))
+    expect not parts.any(part => part.overlaps(@box_of(bubble)))
   }
 }
 
@@ -536,11 +430,11 @@ fn Screen.expect_nobody_covered(self) {
 fn Screen.expect_clear_of_lettering(self, bubble: Shape) {
   title = @filled("text", ink.gold)[0]
   descenders = @middle_of(title).y + @film.number(title, "font-size") / 3.0
-  card = @corners_of(@filled("rect", card_backing)[0]).0
+  card = @box_of(@card_frame())
   lists = only(@filled("text", ink.tint(:first))).placement
-  (start, end) = @corners_of(bubble)
-  expect 0.0 < descenders < start.y and end.y < card.y < @film.view_box()[3]
-  expect 0.0 < start.x and end.x < lists.x < @film.view_box()[2]
+  label = @box_of(bubble)
+  expect 0.0 < descenders < label.top and label.bottom < card.top < @film.view_box()[3]
+  expect 0.0 < label.left and label.right < lists.x < @film.view_box()[2]
 }
 
 fn Screen.expect_errand_list(self, scene_text: Str, scene: Scene, rows: [Text], role: Role) {

@@ -3,6 +3,7 @@ import /src/rehearsal { Rehearsal }
 import /src/scene_file
 import /src/stage { part_of, scene_of }
 import ./continuity
+import ./continuity/screen { Screen }
 import ./viewer { Film }
 
 test "the cartoonist's words can't become markup" {
@@ -39,12 +40,7 @@ test "the picture of a random scene with cues shows what its script says" (seed:
 fn cards_in(picture: Str) -> List<Text> {
   film = Film.parse(picture)
   var cards = List.filled_by(200, step => {
-    shapes = film.shapes_at(F64(step) / 200.0)
-    backing = shapes.find_last_where(shape => shape.fill == "#15100c") else panic("there's a card")
-    shapes[backing + 1..]
-      .filter(shape => shape.placement == shapes[backing].placement)
-      .map(shape => shape.text)
-      .join(" ")
+    Screen(film, F64(step) / 200.0).top_card().lines.map(line => line.text).join(" ")
   })
 
   cards.dedup()
@@ -176,7 +172,7 @@ test "a name on the bottom row of a plan with no outer wall doesn't cover the op
   film = Film.parse(svg(Show.new(scene, part_of("0,0,north"), part_of("9,9,south")), [], false))
   shapes = film.shapes_at(0.0)
   name = shapes.last_where(shape => shape.name == "rect") else panic("Bert has a label")
-  card = shapes.first_where(shape => shape.fill == "#15100c") else panic("there's a card")
+  card = Screen(film, 0.0).card_frame()
   expect name.placement.moved(0.0, film.number(name, "y") + film.number(name, "height")).y
     < card.placement.y
 }
