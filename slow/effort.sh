@@ -2,6 +2,7 @@
 # --effort 5 takes about 5 times as long, in a scene with cues that takes millions of tries to refuse.
 # Run it in an empty folder, with the built program in PROGRAM.
 set -e
+. "$(dirname "$0")/../test/helpers/expect.sh"
 
 sed -e 's/wash at W for 4/&0/' \
   -e 's/peg out the socks.*/& after "check the post" within 60/' \
@@ -10,12 +11,12 @@ sed -e 's/wash at W for 4/&0/' \
 
 seconds_at_effort() {
   start=$(date +%s)
-  "$PROGRAM" kettle.farce --effort "$1" -o kettle.svg 2> errors || test $? = 1
+  expect_exit 1 "$PROGRAM" kettle.farce --effort "$1" -o kettle.svg
   echo $(($(date +%s) - start))
 }
 
 usual=$(seconds_at_effort 1)
 harder=$(seconds_at_effort 5)
-grep -q "there's no way to play this scene unseen" errors
+expect_text err "there's no way to play this scene unseen"
 echo "$usual s at the usual effort, and $harder s at --effort 5"
 test "$harder" -le $((7 * (usual + 1)))

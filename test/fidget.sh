@@ -1,17 +1,12 @@
 #!/bin/sh
 # --fidget at a real size: a long wait in a block of rooms, and a wait of 100,000 ticks.
 set -e
+. "$(dirname "$0")/helpers/block.sh"
 
-WITHIN=4 sh "$(dirname "$0")/large.sh"
+block_scene 5 4 > block.farce
+"$PROGRAM" block.farce --cones --script -o block.svg > plain
 "$PROGRAM" block.farce --cones --script --fidget -o block.svg > fidgety
-grep -q 'look right' fidgety
-
-# Each tick's squares and deeds, with any look read as a shoelace.
-deeds() {
-  sed -E 's/look (left|right)/tie a shoelace/g' "$1" | awk -F '  +' '/^[0-9]+  / { print $1, $2, $4, $5, $7 }'
-}
-
-test "$(deeds fidgety)" = "$(deeds words)"
+expect_only_looks_added plain fidgety
 
 # Bert would see Ada if he looked to his right.
 cat > nap.farce <<'END'
