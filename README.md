@@ -1,11 +1,40 @@
 # Forever Just Missing Each Other
 
-`farce` choreographs a silent comedy. Draw a floor plan and give two neighbors their errands, and it
+`farce` choreographs a silent comedy. You draw a floor plan and give two neighbors their errands. It
 finds routes, pauses and turns of the head with which they never see each other, as narrowly as it
 can. It writes an animated SVG, which any browser plays, and a list of the closest calls.
 
+## Running it
+
+From the top of this project, build the program and give it a scene. In this one, two neighbors
+have to pass in a narrow corridor that has one broom cupboard.
+
     stet build
-    tmp/main examples/wash-day.farce --cones -o wash-day.svg
+    tmp/main examples/corridor.farce --cones -o corridor.svg
+
+It saves the film as corridor.svg, which you can open in a browser, and prints this list. A tick is
+the time that one step takes.
+
+    The Broom Cupboard
+    53 ticks unseen, with 6 close calls. They never meet.
+
+     1. Tick 33: They miss each other by a whisker.
+        Had Mr. Quill been 1 tick late, they would have bumped into each other.
+
+     2. Tick 40: A door is shut just in time.
+        Had Mr. Quill been 1 tick late, Mr. Quill would have seen Mrs. Plum, 1 step away.
+
+     3. Tick 12: A corner hides Mr. Quill.
+        Had Mr. Quill been 1 tick late, Mrs. Plum would have seen Mr. Quill, 2 steps away.
+
+     4. Tick 6: One door closes just as another opens.
+        Had Mr. Quill been 1 tick late, Mrs. Plum would have seen Mr. Quill, 6 steps away.
+
+     5. Tick 23: One door closes just as another opens.
+        Had Mr. Quill been 1 tick late, Mrs. Plum would have seen Mr. Quill, 6 steps away.
+
+     6. Tick 46: One door closes just as another opens.
+        Had Mr. Quill been 1 tick late, Mrs. Plum would have seen Mr. Quill, 6 steps away.
 
 | Option | What it does |
 |-|-|
@@ -17,7 +46,8 @@ can. It writes an animated SVG, which any browser plays, and a list of the close
 | `--effort N` | Searches N times as hard, up to 255. That takes about N times as long at most, whatever the cues, and a very hard or very long scene can use N times several hundred MB. |
 
 It exits with 1 if it has no choreography, 2 for a bad scene or option, and 3 if it can't write.
-The example takes about a second, and a building of 200 by 150 squares about half a minute.
+Each scene in examples/ takes about a second, and a building of 200 by 150 squares takes about half
+a minute. The search is a heuristic, so there may be a funnier show than the one that it finds.
 
 ## A scene
 
@@ -90,8 +120,8 @@ This is examples/the-note.farce:
     meet at M
 
 Either neighbor may wait so that a cue is kept, even the one whose errand is named. Here Ada can't
-write her note until Bert is near enough to read it in time. The list gives each cue's tick, after
-the close calls:
+write her note until Bert is near enough to read it in time. If a scene has cues, the list gives
+them after the close calls, in order of tick, with the first neighbor's first on a tie:
 
     Cues
     Tick 17: Bert begins "read the note", 4 ticks after Ada finishes "leave a note".
@@ -100,13 +130,18 @@ the close calls:
 
 The film shows each cue beneath its errand, marks it with a green diamond on the timeline, and
 freezes on it. If some cues couldn't all be kept even if walking took no time and nobody could see,
-the command exits with 1 and gives their lines. So it does for a `during` at the named errand's own
-place, since both would have to stand there.
+the command exits with 1 and gives their lines. They wouldn't clash if any one of them were left out.
+It also gives the line of a `during` at the named errand's own place, since both would have to stand
+there.
+
+An `after … within 1` at the named errand's own place can never be played either, since the second
+neighbor would have to arrive while the first is still there. The command doesn't give that cue's
+line, and may even say that there may be a way.
 
 Loosening a `within` shouldn't stop a plot from playing, but the search has only so much room, and
-gives up when that's used. It may still do so on a plot that can be played, if many cues are pending
-at once or the building is large. More often the plot is impossible, and there are too many ways to
-rule out. A higher `--effort` can settle which it is.
+when that's used it says that it gave up. It may do so on a plot that can be played, if many cues are
+pending at once or the building is large. More often the plot is impossible, and there are too many
+ways to rule out. A higher `--effort` can settle which it is.
 
 ## Waiting
 
@@ -123,13 +158,14 @@ show with its looks in it, so the close calls may differ.
 
 On each tick, a neighbor may step north, south, east or west, and turn their head by up to 90
 degrees. They can walk while looking to the side, but not backward. They see 45 degrees to each side
-of the nose, as far as a wall, a pillar or a shut door. A door is open while someone stands in it.
-These rules are about ticks. The film glides between them, and may show one neighbor facing the other
-on the way.
+of the nose, at any distance, as far as a wall, a pillar or a shut door. A door is open while someone
+stands in it. An errand begins no sooner than the tick after arriving at its place. These rules are
+about ticks. The film glides between them, and may show one neighbor facing the other on the way.
 
 A near miss is a tick that would have been a sighting if one neighbor had been running 1 to 3 ticks
 late. It's only about that tick, so the same delay may have given them away sooner. A long chain of
-near misses may give several close calls, at least 6 ticks apart.
+near misses may give several close calls, at least 6 ticks apart. The list ranks them by delay, and
+then by distance.
 
 The film freezes on each call, and shows a ghost where the late one would have been, with a dotted
 glance from the watcher to a part of the other that would have been in view. A card says "Only a
@@ -138,50 +174,50 @@ that would cover a neighbor or the ghost moves aside for the freeze, or steps ou
 
 ## How sure it is
 
-The proofs say nothing of a run that crashes or never ends. They also leave three jobs to tests, so
-a mistake in one of these could break any rule below:
-- **Reading the scene,** with its errands and cues. It's only proved that a plan's tiles and places are where its rows have them.
-- **Deciding what a wall, a pillar or a door hides.** Wherever a rule says "sees", it takes the program's word for that.
-- **Writing the list and the script, and drawing the picture.** The proofs are about the choreography, near misses and cues that those are made from.
+### What is proved
 
-**Checked on every run.** The search only proposes a choreography, and a check has to accept it
-before anything is written. With `--fidget`, it has to accept the show with its looks in it too. It's
-proved that whatever passes that check keeps these rules:
-- Neither neighbor sees the other before the meeting, or at all if there's none.
-- Both begin where the scene says, and facing as it says.
-- Both spend each errand's full time at its place, facing as it says, in order, before any meeting. An errand begins no sooner than the tick after arriving.
-- Every cue is kept.
-- Each moves at most one square in a tick, never backward, and only over floors and doors. A head turns at most 90 degrees in a tick.
-- They never share a square or pass through each other.
-- A meeting is the last tick. One of them is on its place and the other is on the next square, and each faces and sees the other.
+The proofs are about the choreography, near misses and cues that the output is made from. They say
+nothing of a run that crashes or never ends. They take the scene as it was read, and "sees" as the
+program works it out, so a mistake in either could break any of these rules.
 
-Before cues are said to clash, a second check has to confirm it. It's proved that a scene which is
-refused that way can't be played by the rules above. Which lines are blamed is only tested.
+- **Every show is checked before anything is written,** with any looks in it, and it's proved that a
+  show which passes keeps the rules. Neither neighbor sees the other before the meeting, or at all if
+  there's none. Both start as the scene says, do each errand in order at its place, with its full
+  time and its facing, and keep every cue. They step and turn only as described above, and never
+  share a square or pass through each other. A meeting is the last tick, after all the errands, with
+  one of them on its place and the two face to face.
+- **Each close call is real.** It comes before any meeting, its watcher would see the other from the
+  stated distance with the stated delay, and no shorter delay would do on that tick. Calls are at
+  least 6 ticks apart and are ranked as described, and a show with any near miss has at least one.
+- **Every cue is listed** in order, with its errand's true first tick, and nothing else is.
+- **`--fidget` changes nobody's square and no errand's ticks.** A wait gets just the looks that
+  "Waiting" describes, and no other facing changes.
+- **Three refusals are only given if the scene can't be played.** They are a `during` at the named
+  errand's place, a neighbor with no way to get somewhere, and cues that clash. A clash is confirmed
+  by a proved check on every run that reports one.
+- **Parts of the plan and of sight are right.** A plan's tiles and places are where its rows have
+  them. With only floor in the rectangle between them, a neighbor sees the other exactly when they're
+  within 45 degrees of the nose. A glance's line leads to the other's body, over nothing but floor.
+- **The facts behind two cards hold.** If a door is found to shut, the late neighbor would have been
+  in a doorway that's now empty. If one square is found to be all that hides a neighbor, they'd be
+  seen with floor there.
 
-**Proved.**
-- With nothing but floor in the rectangle between them, a neighbor sees the other exactly when they're within 45 degrees of the nose, however far away.
-- Each listed near miss comes before any meeting. With its delay, its watcher would see the other from the stated distance. No shorter delay of either neighbor would be a sighting on that tick.
-- Listed near misses are at least 6 ticks apart, and are ranked by delay and then by distance. If the show has any, at least one is listed. Which ones, and how many, is only tested.
-- If a card says that a door shuts, the late neighbor would have been in a doorway that's now empty. The rest of choosing a card is only tested, including "just as another opens".
-- A square is found to be all that hides a neighbor only if they'd be seen with floor there. That a card says "Only" just when there's such a square of its kind is only tested.
-- The line for a dotted glance leads to the other's body, and crosses nothing but floor between their squares. Where it ends, and that it doesn't squeeze between two corners that touch, are only tested.
-- Every cue is listed with its errand's true first tick, and nothing else is. They're in order of tick, with the first neighbor's first on a tie. That none comes twice is only tested.
-- `--fidget` changes nobody's square and no errand's ticks. A wait has just the looks that "Waiting" describes, and no other facing changes. Which ticks count as tying a shoelace is only tested.
-- A cue is refused because both would have to stand on one square only if the scene can't be played. That every such scene is refused, with the right line and place, is only tested.
-- A neighbor is said to have no way to get somewhere only if the scene can't be played. Who and where, and the other reasons for calling a scene impossible, are only tested.
+### What is only tested
 
-**Only tested.**
-- The search finds a choreography that passes the check, and calls a scene impossible only if it is. That's compared with trying everything on tiny plans, with cues and without.
-- A plot still plays when a `within` is loosened. That's tried on wash day's plan, with random plots in which one errand holds up another.
-- `--effort 5` takes about 5 times as long. slow/effort.sh times that on one hard scene with cues.
-- Cues that clash are always found, and none that's listed could be left out. That's compared with trying every timing of a few errands.
-- Sight past walls, pillars and doors is compared with a separate slow model, in src/sight_model.tests, on random plans and for every two pillars in a small room.
-- Looks never fail the check, so a scene plays with `--fidget` if it plays without. For random shows, the script with looks is compared with one that's worked out from the script without.
-- The words are true. For the examples and for random scenes, src/proofreader.tests holds the printed script to the scene, and replays each listed call from it with the delay that's printed. It works out each cue's line from the script. It checks each "Only", or the lack of one, by rubbing out each square of the card's kind in turn.
-- The picture shows the same choreography. For such scenes, src/picture/continuity.tests plays the whole SVG, and compares the building, figures, postures, doors, ghosts, glances, labels, cards, cues and cones with the printout on every tick. It uses a small player of its own, and not a browser.
-- A label points at its neighbor, stays in the picture and covers no other lettering around the stage, in those pictures and on plans of up to 60 by 60 squares.
-- The title, names, errands, cues, cards, calls and labels each stay in their own space, by Liberation Serif's own widths. That's tried with runs of each ASCII character and Russian capital, and with random words.
-- In every freeze of those pictures, no label covers any part of a neighbor or the ghost.
-- Random scenes are read as they were meant, and a plan's rows line up as they do in an editor.
+- **Reading the scene** is tested on random scenes, with their errands and cues.
+- **What a wall, a pillar or a door hides** is compared with a separate slow model.
+- **The search** is compared with trying everything on tiny plans, to see that it finds a show that
+  passes the check, and calls a scene impossible only if it is. Loosening a `within` is tried on wash
+  day's plan, and the time that `--effort` takes on one hard scene.
+- **The rest of each refusal** is tested: that it's given whenever it should be, and names the right
+  lines, neighbor and place. Clashes are compared with trying every timing of a few errands.
+- **The list and the script** are read back for the examples and random scenes, and each call is
+  replayed. Which near misses are listed, each card's words and its "Only", that no cue comes twice,
+  which ticks are a shoelace, and that looks never fail the check are only tested too.
+- **The picture** is played by the tests' own small player, and not by a browser, and compared with
+  the script on every tick. That includes where a glance ends, and that it doesn't squeeze between
+  two corners. Labels are tried on plans of up to 60 by 60 squares, and lettering in ASCII and
+  Russian capitals, by Liberation Serif's widths.
 
-The search is a heuristic, so there may be a funnier show than the one that it finds.
+`stet prove` checks the proofs, and `stet test --scripts` runs the tests. The two scripts in slow/
+take longer, and each says how to run it.
