@@ -46,8 +46,8 @@ the time that one step takes.
 | `--effort N` | Searches N times as hard, up to 255. That takes about N times as long at most, whatever the cues, and a very hard or very long scene can use N times several hundred MB. |
 
 It exits with 1 if it has no choreography, 2 for a bad scene or option, and 3 if it can't write.
-Each scene in examples/ takes about a second, and a building of 200 by 150 squares takes about half
-a minute. The search is a heuristic, so there may be a funnier show than the one that it finds.
+Each scene in examples/ takes a second or so, and a building of 200 by 150 squares takes about
+half a minute. The search is a heuristic, so there may be a funnier show than the one that it finds.
 
 ## A scene
 
@@ -183,9 +183,9 @@ program works it out, so a mistake in either could break any of these rules.
 - **Every show is checked before anything is written,** with any looks in it, and it's proved that a
   show which passes keeps the rules. Neither neighbor sees the other before the meeting, or at all if
   there's none. Both start as the scene says, do each errand in order at its place, with its full
-  time and its facing, and keep every cue. They step and turn only as described above, and never
-  share a square or pass through each other. A meeting is the last tick, after all the errands, with
-  one of them on its place and the two face to face.
+  time and its facing, and keep every cue. They step and turn only as described above, keep to floors
+  and doors, and never share a square or pass through each other. A meeting is the last tick, after
+  all the errands, with one of them on its place and the two face to face.
 - **Each close call is real.** It comes before any meeting, its watcher would see the other from the
   stated distance with the stated delay, and no shorter delay would do on that tick. Calls are at
   least 6 ticks apart and are ranked as described, and a show with any near miss has at least one.
